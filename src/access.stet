@@ -1,0 +1,69 @@
+// Who is calling, and which rows they may reach. A statement takes each table from one of these
+// functions, and each of them asks for the kind of caller who may use it.
+
+import error
+import json { Json }
+import keys
+import sql { Row }
+import server/auth
+import server/http { SignedIn }
+import server/row_ids { Id }
+import server/tables
+import server/verbs { NoDatabase }
+
+// ## Signing in
+
+// A subscriber's account is the firm itself. The other roles are the publisher's staff. The library
+// knows a role by its position here.
+pub type Role = subscriber | editor | warehouse | office
+pub Role is Json
+pub Role is Row
+
+// The first migration adds this account, which is in the office.
+const admin_id: Str = "1"
+
+pub fn sign_in(request: http.SignInRequest, admin_token: keys.Key) -> auth.SignIn<Text> {
+  proof = auth.verify_key("ADMIN_TOKEN", request.bearer(), admin_token) catch e {
+    return auth.key_unavailable(e)
+  }
+
+  auth.by_proof_lookup(proof, _ => :found(copy admin_id, Int(Role.office)))
+}
+
+// ## Callers
+// A handler's first parameter is one of these.
+
+fn role_of(by: SignedIn<Text>) -> Role { Role.all[by.role] }
+
+// Fails with 403 unless the caller has one of these roles.
+fn insist_on(by: SignedIn<Text>, allowed: [Role]) {
+  if not allowed.has(role_of(by)) { fail error.forbidden() }
+}
+
+pub check Office {}
+
+pub Office is verbs.Caller<Text> {
+  checks = ["not subscriber", "not editor", "not warehouse"]
+
+  fn admit(take by: SignedIn<Text>, _given: (), edit _tx: NoDatabase) -> Office {
+    insist_on(by, [:office])
+    Office {}
+  }
+}
+
+// ## Tables
+
+pub type Accounts {}
+
+Accounts is tables.Shared {
+  name = "account"
+  fixed = ["role"]
+}
+
+// This allows an `Id<Accounts>`, which a change needs if it replies with the row's text.
+pub Accounts is row_ids.Table {
+  Key = Int
+  fn column() -> row_ids.Column { Accounts.whole().ids_in("id") }
+}
+
+pub fn Office.accounts(self) -> sql.Writable<Accounts, sql.Everyone> { Accounts.rows() }

@@ -1,0 +1,23 @@
+// The office adds accounts, for subscribers and for staff.
+import json { Json }
+import sql { Row }
+import server/db { Tx }
+import server/http { Created }
+import server/row
+import server/row_ids { Id }
+import server/verbs { Verbs }
+import ./access { Accounts, Office, Role }
+
+pub fn add_routes(edit router: http.Router<Text>) { router.change("POST /accounts", add_account) }
+
+type Name = Text where not it.is_blank() and it.char_count() <= 200
+
+data NewAccount is Json { name: Name, role: Role }
+data Account is Json, Row { id: Id<Accounts>, name: Text, role: Role }
+
+fn add_account(office: Office, edit tx: Tx, new: NewAccount) -> Created<Account> {
+  Created(row.required(tx.execute_one<Account>("""
+    insert into {office.accounts()} (name, role) values ({new.name}, {new.role})
+    returning id, name, role
+    """)))
+}
