@@ -22,12 +22,22 @@ pub Role is Row
 // The first migration adds this account, which is in the office.
 const admin_id: Str = "1"
 
+data TokenOwner is Row { id: Int, role: Role }
+
+// The admin's token is a setting. Every other is stored, as its hash.
 pub fn sign_in(request: http.SignInRequest, admin_token: keys.Key) -> auth.SignIn<Text> {
   proof = auth.verify_key("ADMIN_TOKEN", request.bearer(), admin_token) catch e {
     return auth.key_unavailable(e)
   }
 
-  auth.by_proof_lookup(proof, _ => :found(copy admin_id, Int(Role.office)))
+  if proof is not none {
+    return auth.by_proof_lookup(proof, _ => :found(copy admin_id, Int(Role.office)))
+  }
+
+  auth.by_hash(request.bearer(), hash => {
+    owner = Accounts.whole().find_by_token<TokenOwner>("token_hash", hash) else return :unknown
+    :found("{owner.id}", Int(owner.role))
+  })
 }
 
 // ## Callers
@@ -40,6 +50,19 @@ fn insist_on(by: SignedIn<Text>, allowed: [Role]) {
   if not allowed.has(role_of(by)) { fail error.forbidden() }
 }
 
+// Anyone who's signed in. Staff reach every subscriber's rows, and a subscriber only their own.
+pub check User { id: Int, role: Role }
+
+fn user_of(by: SignedIn<Text>) -> User {
+  User { id: by.id.to_int() else panic("sign_in gives an account's number"), role: role_of(by) }
+}
+
+pub User is verbs.Caller<Text> {
+  checks = []
+  fn admit(take by: SignedIn<Text>, _given: (), edit _tx: NoDatabase) -> User { user_of(by) }
+}
+
+// The office keeps the accounts and does the billing. It can also stand in for other staff.
 pub check Office {}
 
 pub Office is verbs.Caller<Text> {
@@ -67,3 +90,8 @@ pub Accounts is row_ids.Table {
 }
 
 pub fn Office.accounts(self) -> sql.Writable<Accounts, sql.Everyone> { Accounts.rows() }
+
+pub fn User.accounts(self) -> sql.Rows<Accounts> {
+  all = Accounts.rows().read_only()
+  if @role is :subscriber { all.where("id = {@id}") } else { all }
+}

@@ -1,14 +1,22 @@
-// The office adds accounts, for subscribers and for staff.
+// The office adds accounts, for subscribers and for staff, and hands out their tokens.
 import json { Json }
 import sql { Row }
-import server/db { Tx }
+import server/auth
+import server/db { Page, Tx }
 import server/http { Created }
+import server/owned
 import server/row
 import server/row_ids { Id }
 import server/verbs { Verbs }
-import ./access { Accounts, Office, Role }
+import ./access { Accounts, Office, Role, User }
 
-pub fn add_routes(edit router: http.Router<Text>) { router.change("POST /accounts", add_account) }
+pub fn add_routes(edit router: http.Router<Text>) {
+  router.change("POST /accounts", add_account)
+  router.query("GET /accounts", list_accounts)
+
+  // A token is never stored, so a retry can't be sent the same one. It gets a new one.
+  router.change("POST /accounts/:id/token", replace_token, key: :ignored)
+}
 
 type Name = Text where not it.is_blank() and it.char_count() <= 200
 
@@ -20,4 +28,15 @@ fn add_account(office: Office, edit tx: Tx, new: NewAccount) -> Created<Account>
     insert into {office.accounts()} (name, role) values ({new.name}, {new.role})
     returning id, name, role
     """)))
+}
+
+fn list_accounts(user: User, edit tx: Tx, paging: owned.Wanted<100>) -> Page<Account> {
+  tx.page<Account>(user.accounts(), "id", paging.page())
+}
+
+// The account's last token stops working.
+fn replace_token(office: Office, edit tx: Tx, id: Int) -> http.Response {
+  token = auth.new_token()
+  tx.must_change("update {office.accounts()} set token_hash = {token.hash} where id = {id}")
+  http.json_with_token(201, "token", token)
 }

@@ -14,3 +14,24 @@ test "the admin adds an account, and a stranger can't" {
     expect with_token("eve", "a guess at the admin's token").post("/accounts", body).status() == 401
   })
 }
+
+test "only the office hands out tokens, and a new token ends the last one" {
+  with_server(() => {
+    ames = scenes.add_account("Ames", each("subscriber", "editor", "warehouse"))
+    expect ames.client.get("/accounts").status() == 200
+    expect ames.client.post("/accounts", `{"name":"Eve","role":"office"}`).status() == 403
+    expect ames.client.post("/accounts/1/token", "").status() == 403
+    expect admin().post("/accounts/99/token", "").status() == 404
+    expect admin().post("/accounts/{ames.id}/token", "").status() == 201
+    expect ames.client.get("/accounts").status() == 401
+  })
+}
+
+test "staff see every account, and a subscriber only their own" {
+  with_server(() => {
+    (ames, editor) = (scenes.add_account("Ames"), scenes.add_account("Ed", "editor"))
+    expect editor.client.get("/accounts").int_at("items.size") == 3
+    listed = ames.client.get("/accounts")
+    expect listed.int_at("items.size") == 1 and listed.int_at("items.0.id") == ames.id
+  })
+}
