@@ -1,0 +1,37 @@
+fn change(release: Int, action: Action, page: Label) -> Change {
+  Change { page, release, action, cents_per_page: 10 }
+}
+
+fn three_releases() -> List<Change> {
+  [
+    change(1, :add, "1"),
+    change(1, :add, "2"),
+    change(1, :add, "3"),
+    change(2, :replace, "1"),
+    change(2, :remove, "2"),
+    change(2, :remove, "3"),
+    change(3, :add, "3"),
+  ]
+}
+
+test "a volume has the newest edition of each page that wasn't removed, in any order of changes" {
+  current = pages_after(each(three_releases(), three_releases().reversed()))
+  expect current.map((page, newest) => "{page}@{newest.release}").sorted() == ["1@2", "3@3"]
+}
+
+fn mistake_in(edits: [(Action, Label)]) -> (Int, Mistake)? {
+  first_mistake(three_releases(), edits.map(((action, page)) => Edit { page, action }))
+}
+
+expect mistake_in([(:replace, "1"), (:add, "2"), (:remove, "3")]) is none
+expect mistake_in([(:add, "4"), (:add, "1")]) == (1, :already_there)
+expect mistake_in([(:replace, "2")]) == (0, :not_there)
+expect mistake_in([(:remove, "4")]) == (0, :not_there)
+expect mistake_in([(:remove, "1"), (:add, "1")]) == (1, :listed_twice)
+
+test "labels sort as a binder does" {
+  labels: List<Label> = ["2", "2-9", "2-10", "2-10.1", "2-10.2", "2-10.10", "2-11", "10-1", "A-1"]
+  expect labels.reversed().sorted_by(page => filing_key(page)) == labels
+}
+
+expect is_label("App.B-12.1") and not is_label(each("", "1 2", "§1", "1\n", "9".repeat(33)))
