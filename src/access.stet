@@ -74,7 +74,18 @@ pub Office is verbs.Caller<Text> {
   }
 }
 
-// ## Tables
+pub check Editor {}
+
+pub Editor is verbs.Caller<Text> {
+  checks = ["not subscriber", "not warehouse"]
+
+  fn admit(take by: SignedIn<Text>, _given: (), edit _tx: NoDatabase) -> Editor {
+    insist_on(by, [:editor, :office])
+    Editor {}
+  }
+}
+
+// ## Accounts
 
 pub type Accounts {}
 
@@ -95,3 +106,28 @@ pub fn User.accounts(self) -> sql.Rows<Accounts> {
   all = Accounts.rows().read_only()
   if @role is :subscriber { all.where("id = {@id}") } else { all }
 }
+
+// ## Volumes and their releases
+// Every caller may read these.
+
+pub type Volumes {}
+Volumes is tables.Shared { name = "volume" }
+
+pub Volumes is row_ids.Table {
+  Key = Int
+  fn column() -> row_ids.Column { Volumes.whole().ids_in("id") }
+}
+
+pub type Releases {}
+Releases is tables.Shared { name = "release" }
+
+pub type PageChanges {}
+PageChanges is tables.Shared { name = "page_change" }
+
+pub fn volumes() -> sql.Rows<Volumes> { Volumes.rows().read_only() }
+pub fn releases() -> sql.Rows<Releases> { Releases.rows().read_only() }
+pub fn page_changes() -> sql.Rows<PageChanges> { PageChanges.rows().read_only() }
+
+pub fn Editor.volumes(self) -> sql.Writable<Volumes, sql.Everyone> { Volumes.rows() }
+pub fn Editor.releases(self) -> sql.Writable<Releases, sql.Everyone> { Releases.rows() }
+pub fn Editor.page_changes(self) -> sql.Writable<PageChanges, sql.Everyone> { PageChanges.rows() }

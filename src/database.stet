@@ -22,5 +22,28 @@ pub Migrations is db.Schema {
         insert into account (name, role) values ('admin', 'office')
         """,
     ),
+    db.step(
+      "create_volume",
+      """
+        create table volume (
+          id bigserial primary key,
+          title text not null,
+          latest_release bigint not null default 0);
+        create table release (
+          volume_id bigint not null references volume,
+          number bigint not null check (number >= 1),
+          cents_per_page bigint not null check (cents_per_page >= 0),
+          entered_at timestamptz not null default now(),
+          primary key (volume_id, number));
+        create table page_change (
+          volume_id bigint not null,
+          release bigint not null,
+          page text not null,
+          action text not null check (action in ('add', 'replace', 'remove')),
+          primary key (volume_id, page, release),
+          foreign key (volume_id, release) references release);
+        create index page_change_by_release on page_change (volume_id, release)
+        """,
+    ),
   ]
 }

@@ -12,9 +12,11 @@ import server/http
 import ./access
 import ./accounts
 import ./database
+import ./volumes
 
 fn add_routes(edit router: http.Router<Text>) {
   accounts.add_routes(edit router)
+  volumes.add_routes(edit router)
   router.health("/healthz", () => true)
 }
 

@@ -3,7 +3,7 @@
 import json
 import keys { FakeKeys }
 import server/db { Schema }
-import server/scenarios { TestClient, as_user }
+import server/scenarios { Reply, TestClient, as_user }
 import server/test_db
 import ./database
 import ./main
@@ -30,4 +30,36 @@ pub fn add_account(name: Str, role: Str = "subscriber") -> Account {
   id = admin().post("/accounts", body).int_at("id")
   token = admin().post("/accounts/{id}/token", "").text_at("token")
   Account { id, client: with_token(name, token) }
+}
+
+pub fn add_volume(title: Str) -> Int {
+  admin().post("/volumes", json.object().put("title", title).finish()).int_at("id")
+}
+
+// The changes are written as in "+1 ~2 -3", which adds page 1, replaces 2 and removes 3. A page
+// costs ten cents times the release's number.
+pub fn enter_release(volume: Int, number: Int, changes: Str, by: TestClient? = none) -> Reply {
+  edits = changes.words().map(word => {
+    action = match word[0] {
+      '+' => "add"
+      '~' => "replace"
+      else => "remove"
+    }
+
+    json.object().put("page", word[1..]).put("action", action).finish()
+  })
+
+  body = "\{\"number\":{number},\"cents_per_page\":{number * 10},\"changes\":[{edits.join(",")}]}"
+  (by else admin()).post("/volumes/{volume}/releases", body)
+}
+
+// Returns what `show` makes of the path to each item of a list in the reply.
+pub fn items_at(reply: Reply, list: Str, show: fn(Str) -> Text) -> List<Text> {
+  List.filled_by(reply.int_at("{list}.size"), at => show("{list}.{at}"))
+}
+
+// Each is written as "page@release".
+pub fn current_pages(volume: Int) -> List<Text> {
+  reply = admin().get("/volumes/{volume}/pages")
+  items_at(reply, "pages", at => "{reply.text_at("{at}.page")}@{reply.int_at("{at}.release")}")
 }

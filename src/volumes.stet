@@ -1,0 +1,118 @@
+// Editors add volumes and enter their releases. Anyone who's signed in can read them.
+import error
+import json { Json }
+import sql { Row }
+import server/db { Page, Tx }
+import server/http { Created }
+import server/owned
+import server/row
+import server/row_ids { Id }
+import server/verbs { Verbs }
+import ./access { Editor, User, Volumes }
+import ./pages { Action, Change, Edit, Label, Mistake, PagePrice }
+
+pub fn add_routes(edit router: http.Router<Text>) {
+  router.change("POST /volumes", add_volume)
+  router.query("GET /volumes", list_volumes)
+  router.query("GET /volumes/:id/releases", list_releases)
+  router.query("GET /volumes/:id/pages", list_pages)
+  router.with(http.Options { max_body: 2_000_000 }, group => {
+    group.change("POST /volumes/:id/releases", add_release)
+  })
+}
+
+type Title = Text where not it.is_blank() and it.char_count() <= 200
+
+data NewVolume is Json { title: Title }
+pub data Volume is Json, Row { id: Id<Volumes>, title: Text, latest_release: Int }
+
+// Fails with 404 if there's no such volume.
+pub fn find(edit tx: Tx, id: Int) -> Volume { error.found(tx.find<Volume>(access.volumes(), id)) }
+
+fn add_volume(editor: Editor, edit tx: Tx, new: NewVolume) -> Created<Volume> {
+  Created(
+    row.required(
+      tx.execute_one<Volume>(
+        "insert into {editor.volumes()} (title) values ({new.title}) returning *"
+      )
+    )
+  )
+}
+
+fn list_volumes(_: User, edit tx: Tx, paging: owned.Wanted<100>) -> Page<Volume> {
+  tx.page<Volume>(access.volumes(), "id", paging.page())
+}
+
+// ## Releases
+
+type Edits = List<Edit> where 1 <= it.size <= 10_000
+
+// The editor gives the number, so that a release can't be entered twice or out of turn.
+data NewRelease is Json { number: Int, cents_per_page: PagePrice, changes: Edits }
+data Release is Json, Row { volume_id: Int, number: Int, cents_per_page: Int, entered_at: Moment }
+data ChangeRow is Row { volume_id: Int, release: Int, page: Label, action: Action }
+
+table explain(mistake: Mistake) -> error.Error {
+  :listed_twice  => error.bad_request("is listed twice", code: "page_listed_twice")
+  :already_there => error.conflict("is already in the volume", code: "page_already_there")
+  :not_there     => error.conflict("isn't in the volume", code: "page_not_there")
+}
+
+fn add_release(editor: Editor, edit tx: Tx, id: Int, new: NewRelease) -> Created<Release> {
+  next = find(edit tx, id).latest_release + 1
+  if new.number != next {
+    fail error.conflict("the volume's next release is {next}", code: "release_out_of_turn")
+  }
+
+  if pages.first_mistake(changes_of(edit tx, id), new.changes) is some((at, mistake)) {
+    fail error.with_field(explain(mistake), "changes[{at}].page")
+  }
+
+  tx.must_change("update {editor.volumes()} set latest_release = {next} where id = {id}")
+  release = row.required(tx.execute_one<Release>("""
+    insert into {editor.releases()} (volume_id, number, cents_per_page)
+    values ({id}, {next}, {new.cents_per_page}) returning *
+    """))
+
+  _ = tx.insert_all(
+    editor.page_changes(),
+    new.changes.map(asked => {
+      ChangeRow { volume_id: id, release: next, page: asked.page, action: asked.action }
+    }),
+  )
+
+  Created(release)
+}
+
+fn list_releases(_: User, edit tx: Tx, id: Int, paging: owned.Wanted<100>) -> Page<Release> {
+  _ = find(edit tx, id)
+  tx.page<Release>(access.releases().where("volume_id = {id}"), "number", paging.page())
+}
+
+// ## Pages
+
+// Every change that the volume's releases have made, each with its release's price.
+pub fn priced_changes(volume_id: Int) -> sql.Rows<Change> {
+  """
+    select change.page, change.release, change.action, priced.cents_per_page
+    from {access.page_changes()} change join {access.releases()} priced
+      on priced.volume_id = change.volume_id and priced.number = change.release
+    where change.volume_id = {volume_id}
+    """
+}
+
+fn changes_of(edit tx: Tx, volume_id: Int) -> List<Change> {
+  tx.all<Change>("select * from {priced_changes(volume_id)} change")
+}
+
+data CurrentPage is Json { page: Label, release: Int }
+data Checklist is Json { latest_release: Int, pages: List<CurrentPage> }
+
+// What an up-to-date binder holds, in filing order.
+fn list_pages(_: User, edit tx: Tx, id: Int) -> Checklist {
+  volume = find(edit tx, id)
+  current = pages.pages_after(changes_of(edit tx, id))
+  var listed = current.map((page, change) => CurrentPage { page, release: change.release })
+  listed.sort_by(entry => pages.filing_key(entry.page))
+  Checklist { latest_release: volume.latest_release, pages: listed }
+}

@@ -1,0 +1,63 @@
+import keys
+import tasks
+import server/scenarios
+import ./scenes { add_account, admin, enter_release, test_keys, with_server }
+
+with scenarios
+with Keys, keys.KeyChecks = test_keys()
+
+test "releases add, replace and remove pages" {
+  with_server(() => {
+    volume = scenes.add_volume("Tax")
+    expect enter_release(volume, 1, "+1-10 +1-9 +1-2").status() == 201
+    expect enter_release(volume, 2, "~1-9 -1-2 +1-9.1").status() == 201
+    expect scenes.current_pages(volume) == ["1-9@2", "1-9.1@2", "1-10@1"]
+    expect admin().get("/volumes").int_at("items.0.latest_release") == 2
+    expect admin().get("/volumes/{volume}/releases").int_at("items.1.cents_per_page") == 20
+    expect admin().get("/volumes/9/{each("pages", "releases")}").status() == 404
+  })
+}
+
+test "a release that doesn't fit the volume is refused whole" {
+  with_server(() => {
+    volume = scenes.add_volume("Tax")
+    _ = enter_release(volume, 1, "+1 +2")
+    for (changes, code) in [
+      ("+3 +1", "page_already_there"),
+      ("+3 ~4", "page_not_there"),
+      ("+3 -4", "page_not_there"),
+      ("~1 -1", "page_listed_twice"),
+    ] {
+      refused = enter_release(volume, 2, changes)
+      expect refused.text_at("code") == code and refused.text_at("field") == "changes[1].page"
+    }
+
+    for number in [1, 3] {
+      expect enter_release(volume, number, "+3").text_at("code") == "release_out_of_turn"
+    }
+
+    for changes in ["", "+a/b"] { expect enter_release(volume, 2, changes).status() == 400 }
+    expect enter_release(9, 1, "+1").status() == 404
+    expect scenes.current_pages(volume) == ["1@1", "2@1"]
+  })
+}
+
+test "only editors and the office enter volumes and releases" {
+  with_server(() => {
+    volume = scenes.add_volume("Tax")
+    for (role, status) in [("subscriber", 403), ("warehouse", 403), ("editor", 201)] {
+      client = add_account(role, role).client
+      expect client.post("/volumes", `{"title":"Torts"}`).status() == status
+      expect enter_release(volume, 1, "+1", client).status() == status
+    }
+  })
+}
+
+test "when two editors enter the next release at once, only one does" {
+  with_server(() => {
+    volume = scenes.add_volume("Tax")
+    statuses = tasks.map_index(2, i => enter_release(volume, 1, "+{i}").status())
+    expect statuses.sorted() == [201, 409]
+    expect scenes.current_pages(volume).size == 1
+  })
+}
