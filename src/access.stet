@@ -85,6 +85,18 @@ pub Editor is verbs.Caller<Text> {
   }
 }
 
+// A subscriber, or the office acting for one.
+pub check Buyer { pub readonly user: User }
+
+pub Buyer is verbs.Caller<Text> {
+  checks = ["not editor", "not warehouse"]
+
+  fn admit(take by: SignedIn<Text>, _given: (), edit _tx: NoDatabase) -> Buyer {
+    insist_on(by, [:subscriber, :office])
+    Buyer { user: user_of(by) }
+  }
+}
+
 // ## Accounts
 
 pub type Accounts {}
@@ -131,3 +143,20 @@ pub fn page_changes() -> sql.Rows<PageChanges> { PageChanges.rows().read_only() 
 pub fn Editor.volumes(self) -> sql.Writable<Volumes, sql.Everyone> { Volumes.rows() }
 pub fn Editor.releases(self) -> sql.Writable<Releases, sql.Everyone> { Releases.rows() }
 pub fn Editor.page_changes(self) -> sql.Writable<PageChanges, sql.Everyone> { PageChanges.rows() }
+
+// ## Standing orders
+
+pub type Orders {}
+
+Orders is tables.Shared {
+  name = "standing_order"
+  fixed = ["subscriber_id", "volume_id", "start_release"]
+}
+
+fn User.reachable_orders(self) -> sql.Writable<Orders, sql.Everyone> {
+  all = Orders.rows()
+  if @role is :subscriber { all.restrict_to("subscriber_id = {@id}") } else { all }
+}
+
+pub fn User.orders(self) -> sql.Rows<Orders> { @reachable_orders().read_only() }
+pub fn Buyer.orders(self) -> sql.Writable<Orders, sql.Everyone> { @user.reachable_orders() }

@@ -1,4 +1,5 @@
 // The office adds accounts, for subscribers and for staff, and hands out their tokens.
+import error
 import json { Json }
 import sql { Row }
 import server/auth
@@ -39,4 +40,11 @@ fn replace_token(office: Office, edit tx: Tx, id: Int) -> http.Response {
   token = auth.new_token()
   tx.must_change("update {office.accounts()} set token_hash = {token.hash} where id = {id}")
   http.json_with_token(201, "token", token)
+}
+
+// Fails with 404 unless this is a subscriber's account, which the user may see.
+pub fn insist_on_subscriber(edit tx: Tx, user: User, id: Int) {
+  if tx.find<Account>(user.accounts(), id)?.role != Role.subscriber {
+    fail error.not_found("there's no such subscriber")
+  }
 }

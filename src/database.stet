@@ -45,5 +45,18 @@ pub Migrations is db.Schema {
         create index page_change_by_release on page_change (volume_id, release)
         """,
     ),
+    db.step(
+      "create_standing_order",
+      """
+        create table standing_order (
+          id bigserial primary key,
+          subscriber_id bigint not null references account,
+          volume_id bigint not null references volume,
+          start_release bigint not null check (start_release >= 0),
+          is_active boolean not null default true,
+          unique (subscriber_id, volume_id));
+        create index standing_order_by_volume on standing_order (volume_id, subscriber_id)
+        """,
+    ),
   ]
 }

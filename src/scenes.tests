@@ -63,3 +63,8 @@ pub fn current_pages(volume: Int) -> List<Text> {
   reply = admin().get("/volumes/{volume}/pages")
   items_at(reply, "pages", at => "{reply.text_at("{at}.page")}@{reply.int_at("{at}.release")}")
 }
+
+pub fn order_as(by: TestClient, subscriber: Int, volume: Int, start_release: Int) -> Reply {
+  ids = json.object().put("subscriber_id", subscriber).put("volume_id", volume)
+  by.post("/orders", ids.put("start_release", start_release).finish())
+}
