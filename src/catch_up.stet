@@ -2,6 +2,7 @@
 //
 // A binder needn't match any release, since a parcel can be lost while a later one arrives. So the
 // packet is worked out page by page, from what the binder holds and what's current.
+import json { Json }
 import sql { Row }
 import ./pages { Change, Label, PagePrice, edition, newest_change }
 
@@ -25,6 +26,8 @@ pub data Step {
   is_resent: Bool,  // This edition was shipped before, in a parcel that was lost.
   cents: PagePrice,
 }
+
+pub Step is Json { writes_null = true }
 
 // ## The rules' terms
 

@@ -13,12 +13,14 @@ import ./access
 import ./accounts
 import ./database
 import ./orders
+import ./packets
 import ./volumes
 
 fn add_routes(edit router: http.Router<Text>) {
   accounts.add_routes(edit router)
   volumes.add_routes(edit router)
   orders.add_routes(edit router)
+  packets.add_routes(edit router)
   router.health("/healthz", () => true)
 }
 

@@ -68,3 +68,24 @@ pub fn order_as(by: TestClient, subscriber: Int, volume: Int, start_release: Int
   ids = json.object().put("subscriber_id", subscriber).put("volume_id", volume)
   by.post("/orders", ids.put("start_release", start_release).finish())
 }
+
+pub data Binder { firm: Account, volume: Int, order: Int }
+
+// A new firm's order for a new volume. Release 1 has pages 1, 2 and 3, and the firm has those.
+pub fn first_order(name: Str = "Ames") -> Binder {
+  (firm, volume) = (add_account(name), add_volume("Tax"))
+  _ = enter_release(volume, 1, "+1 +2 +3")
+  order = order_as(firm.client, firm.id, volume, 1).int_at("id")
+  Binder { firm, volume, order }
+}
+
+pub fn Binder.packet(self) -> Reply { @firm.client.get("/orders/{@order}/packet") }
+
+// Each is written as "page: edition out>edition in, cents", where 0 is no edition.
+pub fn steps_in(reply: Reply) -> List<Text> {
+  items_at(reply, "steps", at => {
+    take_out = reply.json_at("{at}.take_out").replace("null", "0")
+    put_in = reply.json_at("{at}.put_in").replace("null", "0")
+    "{reply.text_at("{at}.page")}: {take_out}>{put_in}, {reply.int_at("{at}.cents")}"
+  })
+}
