@@ -85,6 +85,17 @@ pub Editor is verbs.Caller<Text> {
   }
 }
 
+pub check Warehouse { pub readonly user: User }
+
+pub Warehouse is verbs.Caller<Text> {
+  checks = ["not subscriber", "not editor"]
+
+  fn admit(take by: SignedIn<Text>, _given: (), edit _tx: NoDatabase) -> Warehouse {
+    insist_on(by, [:warehouse, :office])
+    Warehouse { user: user_of(by) }
+  }
+}
+
 // A subscriber, or the office acting for one.
 pub check Buyer { pub readonly user: User }
 
@@ -160,3 +171,36 @@ fn User.reachable_orders(self) -> sql.Writable<Orders, sql.Everyone> {
 
 pub fn User.orders(self) -> sql.Rows<Orders> { @reachable_orders().read_only() }
 pub fn Buyer.orders(self) -> sql.Writable<Orders, sql.Everyone> { @user.reachable_orders() }
+
+// ## Shipments
+
+pub type Shipments {}
+
+Shipments is tables.Shared {
+  name = "shipment"
+  fixed = ["order_id", "number", "cents"]
+}
+
+pub Shipments is row_ids.Table {
+  Key = Int
+  fn column() -> row_ids.Column { Shipments.whole().ids_in("id") }
+}
+
+pub type ShippedSteps {}
+ShippedSteps is tables.Shared { name = "shipped_step" }
+
+pub fn User.shipments(self) -> sql.Rows<Shipments> {
+  all = Shipments.rows().read_only()
+  if @role is :subscriber { all.where("order_id in (select id from {@orders()})") } else { all }
+}
+
+pub fn User.shipped_steps(self) -> sql.Rows<ShippedSteps> {
+  all = ShippedSteps.rows().read_only()
+  if @role is :subscriber { all.where("order_id in (select id from {@orders()})") } else { all }
+}
+
+pub fn Warehouse.shipments(self) -> sql.Writable<Shipments, sql.Everyone> { Shipments.rows() }
+
+pub fn Warehouse.shipped_steps(self) -> sql.Writable<ShippedSteps, sql.Everyone> {
+  ShippedSteps.rows()
+}

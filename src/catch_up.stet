@@ -28,6 +28,7 @@ pub data Step {
 }
 
 pub Step is Json { writes_null = true }
+pub Step is Row
 
 // ## The rules' terms
 

@@ -58,5 +58,33 @@ pub Migrations is db.Schema {
         create index standing_order_by_volume on standing_order (volume_id, subscriber_id)
         """,
     ),
+    db.step(
+      "create_shipment",
+      """
+        create table shipment (
+          id bigserial primary key,
+          order_id bigint not null references standing_order,
+          number bigint not null,
+          tracking text not null unique,
+          through_release bigint not null,
+          page_count bigint not null,
+          cents bigint not null,
+          shipped_at timestamptz not null default now(),
+          unique (order_id, number));
+        create table shipped_step (
+          order_id bigint not null,
+          shipment_number bigint not null,
+          page text not null,
+          take_out bigint,
+          put_in bigint,
+          is_resent boolean not null,
+          cents bigint not null check (cents >= 0),
+          primary key (order_id, shipment_number, page),
+          foreign key (order_id, shipment_number) references shipment (order_id, number),
+          constraint only_new_pages_cost check (cents = 0 or (put_in is not null and not is_resent)));
+        create unique index page_is_new_once on shipped_step (order_id, page, put_in)
+          where not is_resent
+        """,
+    ),
   ]
 }

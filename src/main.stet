@@ -14,6 +14,7 @@ import ./accounts
 import ./database
 import ./orders
 import ./packets
+import ./shipments
 import ./volumes
 
 fn add_routes(edit router: http.Router<Text>) {
@@ -21,6 +22,7 @@ fn add_routes(edit router: http.Router<Text>) {
   volumes.add_routes(edit router)
   orders.add_routes(edit router)
   packets.add_routes(edit router)
+  shipments.add_routes(edit router)
   router.health("/healthz", () => true)
 }
 

@@ -72,7 +72,12 @@ fn pause_or_resume(buyer: Buyer, edit tx: Tx, id: Int, wanted: Activity) -> Orde
   )
 }
 
-// For an order that was placed by mistake.
+// For an order that was placed by mistake. Once it has a shipment, its history has to stay.
 fn withdraw_order(buyer: Buyer, edit tx: Tx, id: Int) {
+  if tx.one<Int>("select id from {buyer.user.shipments()} where order_id = {id} limit 1")
+      is not none {
+    fail error.conflict("the order has shipments, so pause it instead", code: "already_shipped")
+  }
+
   tx.must_change("delete from {buyer.orders()} where id = {id}")
 }

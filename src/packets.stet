@@ -1,11 +1,14 @@
 // The packet that would bring an order's binder up to date now. It's worked out afresh each time.
+import codec
 import error
 import json { Json }
+import sha256
 import server/db { Tx }
 import server/http
+import server/row
 import server/verbs { Verbs }
 import ./access { User }
-import ./catch_up { History, Step }
+import ./catch_up { History, Sent, Step }
 import ./orders { Order }
 import ./pages { Change }
 import ./volumes
@@ -16,22 +19,41 @@ pub fn add_routes(edit router: http.Router<Text>) {
 
 pub data Packet is Json {
   order_id: Int,
+  number: Int,  // counts the order's packets from 1
+  code: Text,   // The warehouse quotes this to say which packet it packed.
   through_release: Int,
   page_count: Int,
   cents: Int,
   steps: List<Step>,
 }
 
-pub fn next_for(edit tx: Tx, order: Order) -> Packet {
-  history = History {
-    changes: tx.all<Change>("select * from {volumes.priced_changes(order.volume_id)} change"),
-    start_release: order.start_release,
-    sent: [],
-  }
+fn history_of(edit tx: Tx, user: User, order: Order) -> History {
+  changes = tx.all<Change>("select * from {volumes.priced_changes(order.volume_id)} change")
+  sent = tx.all<Sent>("""
+    select page, put_in, false as is_lost from {user.shipped_steps()}
+    where order_id = {order.id} order by shipment_number
+    """)
 
-  steps = history.steps()
+  History { changes, start_release: order.start_release, sent }
+}
+
+// Any change to the packet, as by a release while it's being packed, gives it another code.
+fn code_for(order_id: Int, number: Int, steps: [Step]) -> Text {
+  codec.hex(sha256.sha256("{order_id} {number} {json.encode(steps)}")[..8])
+}
+
+pub fn next_for(edit tx: Tx, user: User, order: Order) -> Packet {
+  steps = history_of(edit tx, user, order).steps()
+  number = row.required(
+    tx.one<Int>(
+      "select coalesce(max(number), 0) + 1 from {user.shipments()} where order_id = {order.id}"
+    )
+  )
+
   Packet {
     order_id: order.id,
+    number,
+    code: code_for(order.id, number, steps),
     through_release: volumes.find(edit tx, order.volume_id).latest_release,
     page_count: steps.count(step => step.put_in is not none),
     cents: steps.sum(step => step.cents),
@@ -40,5 +62,5 @@ pub fn next_for(edit tx: Tx, order: Order) -> Packet {
 }
 
 fn show_packet(user: User, edit tx: Tx, id: Int) -> Packet {
-  next_for(edit tx, error.found(tx.find<Order>(user.orders(), id)))
+  next_for(edit tx, user, error.found(tx.find<Order>(user.orders(), id)))
 }

@@ -89,3 +89,14 @@ pub fn steps_in(reply: Reply) -> List<Text> {
     "{reply.text_at("{at}.page")}: {take_out}>{put_in}, {reply.int_at("{at}.cents")}"
   })
 }
+
+pub fn Binder.ship_packed(self, tracking: Str, packet_code: Str, by: TestClient? = none) -> Reply {
+  ids = json.object().put("subscriber_id", @firm.id).put("volume_id", @volume)
+  body = ids.put("tracking", tracking).put("packet_code", packet_code).finish()
+  (by else admin()).post("/shipments", body)
+}
+
+// Ships what's owed now.
+pub fn Binder.ship(self, tracking: Str) -> Reply {
+  @ship_packed(tracking, @packet().text_at("code"))
+}

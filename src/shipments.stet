@@ -1,0 +1,117 @@
+// The warehouse records each parcel that it ships. A parcel holds one packet.
+import error
+import json { Json }
+import sql { Row }
+import server/db { Page, Tx }
+import server/http { Created }
+import server/owned
+import server/row_ids { Id }
+import server/verbs { Verbs }
+import ./access { Shipments, User, Warehouse }
+import ./catch_up { Step }
+import ./orders { Order }
+import ./packets
+import ./pages
+
+pub fn add_routes(edit router: http.Router<Text>) {
+  router.change("POST /shipments", record_shipment)
+  router.query("GET /shipments", list_shipments)
+  router.query("GET /shipments/:id", show_shipment)
+}
+
+pub data Shipment is Json, Row {
+  id: Id<Shipments>,
+  order_id: Int,
+  number: Int,  // counts the order's packets from 1
+  tracking: Text,
+  through_release: Int,
+  page_count: Int,
+  cents: Int,
+  shipped_at: Moment,
+}
+
+type Tracking = Text where is_tracking(it), "must be 1 to 100 ASCII characters, with no spaces"
+
+fn is_tracking(text: Str) -> Bool {
+  1 <= text.size <= 100 and text.bytes.all(b => b is '!'..='~')
+}
+
+data NewShipment is Json {
+  subscriber_id: Int,
+  volume_id: Int,
+  tracking: Tracking,
+  packet_code: Text,  // of the packet that was packed
+}
+
+data StepRow is Row { order_id: Int, shipment_number: Int, step: Step }
+
+fn matching_order(edit tx: Tx, user: User, new: NewShipment) -> Order {
+  order = tx.one<Order>("""
+    select * from {user.orders()}
+    where subscriber_id = {new.subscriber_id} and volume_id = {new.volume_id}
+    """)
+    else fail error.conflict("the firm has no order for that volume", code: "no_standing_order")
+
+  if not order.is_active {
+    fail error.conflict("the order is paused", code: "order_paused")
+  }
+
+  order
+}
+
+fn record_shipment(warehouse: Warehouse, edit tx: Tx, new: NewShipment) -> Created<Shipment> {
+  order = matching_order(edit tx, warehouse.user, new)
+  packet = packets.next_for(edit tx, warehouse.user, order)
+  if packet.steps.is_empty() {
+    fail error.conflict("the binder is up to date", code: "nothing_owed")
+  }
+
+  if packet.code != new.packet_code {
+    fail error.conflict(
+      "that isn't the packet that's owed now, so pack again",
+      code: "stale_packet",
+    )
+  }
+
+  shipment = tx.execute_one<Shipment>("""
+    insert into {warehouse.shipments()}
+      (order_id, number, tracking, through_release, page_count, cents)
+    values ({order.id}, {packet.number}, {new.tracking}, {packet.through_release},
+      {packet.page_count}, {packet.cents})
+    on conflict (tracking) do nothing returning *
+    """)
+    else fail error.conflict("another parcel has that tracking number", code: "tracking_used")
+
+  rows =
+    packet.steps.map(step => StepRow { order_id: order.id, shipment_number: packet.number, step })
+  _ = tx.insert_all(warehouse.shipped_steps(), rows)
+  Created(shipment)
+}
+
+data Filter is http.Query { order_id: Int? = none, tracking: Tracking? = none }
+
+fn list_shipments(
+  user: User,
+  edit tx: Tx,
+  filter: Filter,
+  paging: owned.Wanted<100>,
+) -> Page<Shipment> {
+  var rows = user.shipments()
+  if filter.order_id is some(id) { rows = rows.where("order_id = {id}") }
+  if filter.tracking is some(tracking) { rows = rows.where("tracking = {tracking}") }
+  tx.page<Shipment>(rows, "id", paging.page())
+}
+
+pub data Contents is Json { shipment: Shipment, steps: List<Step> }
+
+// The packet as it was shipped, whatever has been released since.
+pub fn show_shipment(user: User, edit tx: Tx, id: Int) -> Contents {
+  shipment = error.found(tx.find<Shipment>(user.shipments(), id))
+  var steps = tx.all<Step>("""
+    select * from {user.shipped_steps()}
+    where order_id = {shipment.order_id} and shipment_number = {shipment.number}
+    """)
+
+  steps.sort_by(step => pages.filing_key(step.page))
+  Contents { shipment, steps }
+}

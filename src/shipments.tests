@@ -1,0 +1,75 @@
+import keys
+import tasks
+import server/scenarios
+import ./scenes { add_account, admin, enter_release, first_order, steps_in, test_keys, with_server }
+
+with scenarios
+with Keys, keys.KeyChecks = test_keys()
+
+test "a shipment settles what was owed, and keeps what it held" {
+  with_server(() => {
+    tax = first_order()
+    _ = enter_release(tax.volume, 2, "~2 -3 +10")
+    id = tax.ship("T1").int_at("id")
+    expect steps_in(tax.packet()).is_empty()
+    expect tax.ship("T2").text_at("code") == "nothing_owed"
+
+    _ = enter_release(tax.volume, 3, "~2")
+    expect steps_in(tax.packet()) == ["2: 2>3, 30"] and tax.packet().int_at("number") == 2
+    shipped = tax.firm.client.get("/shipments/{id}")
+    expect steps_in(shipped) == ["2: 1>2, 20", "3: 1>0, 0", "10: 0>2, 20"]
+    expect shipped.int_at("shipment.cents") == 40 and shipped.int_at("shipment.page_count") == 2
+
+    expect tax.ship("T1").text_at("code") == "tracking_used"
+    expect tax.ship("T 2").status() == 400
+    expect tax.ship("T2").status() == 201
+    expect admin().get("/shipments?tracking=T2").int_at("items.0.number") == 2
+    expect admin().get("/shipments?order_id={tax.order}").int_at("items.size") == 2
+    expect admin().delete("/orders/{tax.order}").text_at("code") == "already_shipped"
+
+    boyd = add_account("Boyd").client
+    expect boyd.get("/shipments/{id}").status() == 404
+    expect boyd.get("/shipments").int_at("items.size") == 0
+    expect boyd.delete("/orders/{tax.order}").status() == 404
+  })
+}
+
+test "a shipment has to match an active standing order" {
+  with_server(() => {
+    tax = first_order()
+    _ = enter_release(tax.volume, 2, "~1")
+    code = tax.packet().text_at("code")
+    stranger = scenes.Binder { ..copy tax, firm: add_account("Boyd") }
+    expect stranger.ship_packed("T1", code).text_at("code") == "no_standing_order"
+
+    _ = admin().patch("/orders/{tax.order}", `{"is_active":false}`)
+    expect tax.ship("T1").text_at("code") == "order_paused"
+    _ = admin().patch("/orders/{tax.order}", `{"is_active":true}`)
+
+    for (role, status) in [("subscriber", 403), ("editor", 403), ("warehouse", 201)] {
+      expect tax.ship_packed("T1", code, add_account(role, role).client).status() == status
+    }
+  })
+}
+
+test "a packet that was packed before a release, or for another firm, is refused" {
+  with_server(() => {
+    (tax, other) = (first_order(), first_order("Boyd"))
+    for volume in [tax.volume, other.volume] { _ = enter_release(volume, 2, "~1") }
+    packed = tax.packet().text_at("code")
+    expect other.ship_packed("T1", packed).text_at("code") == "stale_packet"
+    _ = enter_release(tax.volume, 3, "~1")
+    expect tax.ship_packed("T1", packed).text_at("code") == "stale_packet"
+    expect admin().get("/shipments").int_at("items.size") == 0
+  })
+}
+
+test "when two packers ship the same packet at once, only one is recorded" {
+  with_server(() => {
+    tax = first_order()
+    _ = enter_release(tax.volume, 2, "~1")
+    code = tax.packet().text_at("code")
+    expect tasks.map_index(2, i => tax.ship_packed("T{i}", code).status()).sorted() == [201, 409]
+    expect admin().get("/shipments").int_at("items.size") == 1
+  })
+}
