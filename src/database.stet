@@ -86,5 +86,6 @@ pub Migrations is db.Schema {
           where not is_resent
         """,
     ),
+    db.step("add_shipment_loss", "alter table shipment add lost_at timestamptz"),
   ]
 }

@@ -30,8 +30,10 @@ pub data Packet is Json {
 fn history_of(edit tx: Tx, user: User, order: Order) -> History {
   changes = tx.all<Change>("select * from {volumes.priced_changes(order.volume_id)} change")
   sent = tx.all<Sent>("""
-    select page, put_in, false as is_lost from {user.shipped_steps()}
-    where order_id = {order.id} order by shipment_number
+    select step.page, step.put_in, parcel.lost_at is not null as is_lost
+    from {user.shipped_steps()} step join {user.shipments()} parcel
+      on parcel.order_id = step.order_id and parcel.number = step.shipment_number
+    where step.order_id = {order.id} order by step.shipment_number
     """)
 
   History { changes, start_release: order.start_release, sent }

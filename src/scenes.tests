@@ -100,3 +100,5 @@ pub fn Binder.ship_packed(self, tracking: Str, packet_code: Str, by: TestClient?
 pub fn Binder.ship(self, tracking: Str) -> Reply {
   @ship_packed(tracking, @packet().text_at("code"))
 }
+
+pub fn lose(shipment: Int) -> Reply { admin().post("/shipments/{shipment}/loss", "") }

@@ -1,4 +1,5 @@
-// The warehouse records each parcel that it ships. A parcel holds one packet.
+// The warehouse records each parcel that it ships, and each that is lost. A parcel holds one
+// packet.
 import error
 import json { Json }
 import sql { Row }
@@ -17,9 +18,10 @@ pub fn add_routes(edit router: http.Router<Text>) {
   router.change("POST /shipments", record_shipment)
   router.query("GET /shipments", list_shipments)
   router.query("GET /shipments/:id", show_shipment)
+  router.change("POST /shipments/:id/loss", record_loss)
 }
 
-pub data Shipment is Json, Row {
+pub data Shipment is Row {
   id: Id<Shipments>,
   order_id: Int,
   number: Int,  // counts the order's packets from 1
@@ -28,7 +30,10 @@ pub data Shipment is Json, Row {
   page_count: Int,
   cents: Int,
   shipped_at: Moment,
+  lost_at: Moment?,
 }
+
+pub Shipment is Json { writes_null = true }
 
 type Tracking = Text where is_tracking(it), "must be 1 to 100 ASCII characters, with no spaces"
 
@@ -114,4 +119,13 @@ pub fn show_shipment(user: User, edit tx: Tx, id: Int) -> Contents {
 
   steps.sort_by(step => pages.filing_key(step.page))
   Contents { shipment, steps }
+}
+
+// Nothing is sent from here. The parcel's steps count as never filed, so the order's next packet
+// makes up for those that still matter. Recording a loss again changes nothing.
+fn record_loss(warehouse: Warehouse, edit tx: Tx, id: Int) -> Shipment {
+  error.found(tx.execute_one<Shipment>("""
+    update {warehouse.shipments()} set lost_at = coalesce(lost_at, now()) where id = {id}
+    returning *
+    """))
 }

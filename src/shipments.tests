@@ -73,3 +73,42 @@ test "when two packers ship the same packet at once, only one is recorded" {
     expect admin().get("/shipments").int_at("items.size") == 1
   })
 }
+
+test "a lost parcel's current pages are sent again free, along with what's new" {
+  with_server(() => {
+    tax = first_order()
+    _ = enter_release(tax.volume, 2, "~1 ~2 -3")
+    id = tax.ship("T1").int_at("id")
+    expect tax.firm.client.post("/shipments/{id}/loss", "").status() == 403
+    expect scenes.lose(99).status() == 404
+
+    lost_at = scenes.lose(id).text_at("lost_at")
+    scenarios.wait(1h)
+    expect scenes.lose(id).text_at("lost_at") == lost_at
+    expect steps_in(tax.packet()) == ["1: 1>2, 0", "2: 1>2, 0", "3: 1>0, 0"]
+
+    _ = enter_release(tax.volume, 3, "~1")
+    second = tax.ship("T2")
+    expect second.int_at("cents") == 30
+    _ = scenes.lose(second.int_at("id"))
+    expect steps_in(tax.packet()) == ["1: 1>3, 0", "2: 1>2, 0", "3: 1>0, 0"]
+    expect tax.ship("T3").int_at("cents") == 0
+    expect steps_in(tax.packet()).is_empty()
+  })
+}
+
+test "a loss that's recorded after a later parcel leaves only the gaps to fill" {
+  with_server(() => {
+    tax = first_order()
+    _ = enter_release(tax.volume, 2, "~1 ~2 -3 +4")
+    first = tax.ship("T1").int_at("id")
+    _ = enter_release(tax.volume, 3, "~1 -4")
+    _ = tax.ship("T2")
+    _ = enter_release(tax.volume, 4, "+5")
+    packed = tax.packet().text_at("code")
+
+    _ = scenes.lose(first)
+    expect steps_in(tax.packet()) == ["2: 1>2, 0", "3: 1>0, 0", "5: 0>4, 40"]
+    expect tax.ship_packed("T3", packed).text_at("code") == "stale_packet"
+  })
+}
