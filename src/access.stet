@@ -63,14 +63,14 @@ pub User is verbs.Caller<Text> {
 }
 
 // The office keeps the accounts and does the billing. It can also stand in for other staff.
-pub check Office {}
+pub check Office { pub readonly user: User }
 
 pub Office is verbs.Caller<Text> {
   checks = ["not subscriber", "not editor", "not warehouse"]
 
   fn admit(take by: SignedIn<Text>, _given: (), edit _tx: NoDatabase) -> Office {
     insist_on(by, [:office])
-    Office {}
+    Office { user: user_of(by) }
   }
 }
 
@@ -204,3 +204,16 @@ pub fn Warehouse.shipments(self) -> sql.Writable<Shipments, sql.Everyone> { Ship
 pub fn Warehouse.shipped_steps(self) -> sql.Writable<ShippedSteps, sql.Everyone> {
   ShippedSteps.rows()
 }
+
+// ## Invoices
+
+pub type Invoices {}
+Invoices is tables.Shared { name = "invoice" }
+
+pub fn User.invoices(self) -> sql.Rows<Invoices> {
+  all = Invoices.rows().read_only()
+  if @role is :subscriber { all.where("subscriber_id = {@id}") } else { all }
+}
+
+pub fn Office.invoices(self) -> sql.Writable<Invoices, sql.Everyone> { Invoices.rows() }
+pub fn Office.shipments(self) -> sql.Writable<Shipments, sql.Everyone> { Shipments.rows() }

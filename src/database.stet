@@ -87,5 +87,19 @@ pub Migrations is db.Schema {
         """,
     ),
     db.step("add_shipment_loss", "alter table shipment add lost_at timestamptz"),
+    db.step(
+      "create_invoice",
+      """
+        create table invoice (
+          id bigserial primary key,
+          subscriber_id bigint not null references account,
+          cents bigint not null check (cents > 0),
+          issued_at timestamptz not null default now());
+        create index invoice_by_subscriber on invoice (subscriber_id, id);
+        alter table shipment add invoice_id bigint references invoice;
+        create index shipment_by_invoice on shipment (invoice_id);
+        create index shipment_unbilled on shipment (order_id) where invoice_id is null and cents > 0
+        """,
+    ),
   ]
 }

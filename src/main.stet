@@ -11,6 +11,7 @@ import server/db { Db }
 import server/http
 import ./access
 import ./accounts
+import ./billing
 import ./database
 import ./orders
 import ./packets
@@ -23,6 +24,7 @@ fn add_routes(edit router: http.Router<Text>) {
   orders.add_routes(edit router)
   packets.add_routes(edit router)
   shipments.add_routes(edit router)
+  billing.add_routes(edit router)
   router.health("/healthz", () => true)
 }
 

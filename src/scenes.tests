@@ -102,3 +102,13 @@ pub fn Binder.ship(self, tracking: Str) -> Reply {
 }
 
 pub fn lose(shipment: Int) -> Reply { admin().post("/shipments/{shipment}/loss", "") }
+
+pub fn Binder.invoice(self, by: TestClient? = none) -> Reply {
+  (by else admin()).post("/invoices", json.object().put("subscriber_id", @firm.id).finish())
+}
+
+// Each is written as "name cents".
+pub fn billable(by: TestClient) -> List<Text> {
+  reply = by.get("/billable")
+  items_at(reply, "items", at => "{reply.text_at("{at}.name")} {reply.int_at("{at}.cents")}")
+}

@@ -31,6 +31,7 @@ pub data Shipment is Row {
   cents: Int,
   shipped_at: Moment,
   lost_at: Moment?,
+  invoice_id: Int?,
 }
 
 pub Shipment is Json { writes_null = true }
@@ -93,7 +94,11 @@ fn record_shipment(warehouse: Warehouse, edit tx: Tx, new: NewShipment) -> Creat
   Created(shipment)
 }
 
-data Filter is http.Query { order_id: Int? = none, tracking: Tracking? = none }
+data Filter is http.Query {
+  order_id: Int? = none,
+  invoice_id: Int? = none,
+  tracking: Tracking? = none,
+}
 
 fn list_shipments(
   user: User,
@@ -103,6 +108,7 @@ fn list_shipments(
 ) -> Page<Shipment> {
   var rows = user.shipments()
   if filter.order_id is some(id) { rows = rows.where("order_id = {id}") }
+  if filter.invoice_id is some(id) { rows = rows.where("invoice_id = {id}") }
   if filter.tracking is some(tracking) { rows = rows.where("tracking = {tracking}") }
   tx.page<Shipment>(rows, "id", paging.page())
 }
