@@ -1,5 +1,6 @@
 // The tables, and the rules that the database keeps whichever route writes to it.
 import server/db
+import server/db_rules
 import server/idempotency_sql
 
 pub type Migrations {}
@@ -99,6 +100,32 @@ pub Migrations is db.Schema {
         alter table shipment add invoice_id bigint references invoice;
         create index shipment_by_invoice on shipment (invoice_id);
         create index shipment_unbilled on shipment (order_id) where invoice_id is null and cents > 0
+        """,
+    ),
+    db_rules.on_insert(
+      "shipment_adds_up",
+      "shipment",
+      """
+        new.cents = (select coalesce(sum(step.cents), 0) from shipped_step step
+          where step.order_id = new.order_id and step.shipment_number = new.number)
+        """,
+    ),
+    db_rules.on_update(
+      "shipment_is_final",
+      "shipment",
+      """
+        new.cents = old.cents
+          and (old.invoice_id is null or new.invoice_id is not distinct from old.invoice_id)
+        """,
+    ),
+    db_rules.always(
+      "invoice_adds_up",
+      "invoice",
+      """
+        cents = (select coalesce(sum(shipment.cents), 0)
+          from shipment join standing_order on standing_order.id = shipment.order_id
+          where shipment.invoice_id = invoice.id
+            and standing_order.subscriber_id = invoice.subscriber_id)
         """,
     ),
   ]

@@ -1,0 +1,77 @@
+import keys
+import sql
+import server/db { Db }
+import server/scenarios
+import server/test_db
+import ./scenes { enter_release, first_order, test_keys, with_server }
+
+with scenarios
+with Keys, keys.KeyChecks = test_keys()
+
+// Shipment 1 charged 20 cents for page 1, was lost, and is on invoice 1. Shipment 2 sent that page
+// again, and shipment 3 charged 30 cents, which isn't billed. Account 3 is another firm.
+fn set_up() {
+  tax = first_order()
+  _ = enter_release(tax.volume, 2, "~1")
+  _ = (tax.ship("T1"), tax.invoice(), scenes.lose(1), tax.ship("T2"))
+  _ = enter_release(tax.volume, 3, "~2")
+  _ = (tax.ship("T3"), scenes.add_account("Boyd"))
+}
+
+// Returns why the database refused the writes, or none if it took them.
+fn refusal(writes: [sql.Statement]) -> Text? {
+  with db.Pool = db.new_pool(), Db = test_db.of_scene() {
+    db.transaction(tx => {
+      for write in writes { tx.execute(write) }
+    }) catch e {
+      return "{e.detail()}"
+    }
+  }
+
+  none
+}
+
+fn is_refused_by(rule: Str, writes: [sql.Statement]) -> Bool {
+  refusal(writes) is some(why) and why.contains(rule)
+}
+
+test "the database refuses a second charge for a page, whichever code tries" {
+  with_server(() => {
+    set_up()
+    expect is_refused_by("page_is_new_once", [
+      "insert into shipped_step values (1, 3, '1', 1, 2, false, 20)",
+    ])
+
+    expect is_refused_by("only_new_pages_cost", [
+      "insert into shipped_step values (1, 3, '1', 1, 2, true, 20)",
+    ])
+
+    expect is_refused_by("shipment_adds_up", [
+      "insert into shipment values (4, 1, 4, 'T4', 3, 1, 20)",
+    ])
+
+    expect is_refused_by("shipment_is_final", ["update shipment set cents = 20 where id = 2"])
+  })
+}
+
+test "the database refuses an invoice that repeats a charge, or has another firm's" {
+  with_server(() => {
+    set_up()
+    expect is_refused_by("invoice_adds_up", ["insert into invoice values (2, 2, 20)"])
+
+    expect is_refused_by("shipment_is_final", [
+      "update shipment set invoice_id = null where id = 1",
+      "delete from invoice",
+    ])
+
+    expect is_refused_by("invoice_adds_up", [
+      "insert into invoice values (2, 3, 30)",
+      "update shipment set invoice_id = 2 where id = 3",
+    ])
+
+    expect refusal([
+      "insert into invoice values (2, 2, 30)",
+      "update shipment set invoice_id = 2 where id = 3",
+    ]) is none
+  })
+}
