@@ -14,6 +14,7 @@ import ./accounts
 import ./billing
 import ./database
 import ./orders
+import ./owed
 import ./packets
 import ./shipments
 import ./volumes
@@ -25,6 +26,7 @@ fn add_routes(edit router: http.Router<Text>) {
   packets.add_routes(edit router)
   shipments.add_routes(edit router)
   billing.add_routes(edit router)
+  owed.add_routes(edit router)
   router.health("/healthz", () => true)
 }
 
