@@ -16,6 +16,7 @@ import ./database
 import ./orders
 import ./owed
 import ./packets
+import ./sheets
 import ./shipments
 import ./volumes
 
@@ -27,6 +28,7 @@ fn add_routes(edit router: http.Router<Text>) {
   shipments.add_routes(edit router)
   billing.add_routes(edit router)
   owed.add_routes(edit router)
+  sheets.add_routes(edit router)
   router.health("/healthz", () => true)
 }
 

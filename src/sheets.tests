@@ -1,0 +1,34 @@
+import keys
+import server/scenarios
+import ./scenes { add_account, enter_release, first_order, test_keys, with_server }
+
+with scenarios
+with Keys, keys.KeyChecks = test_keys()
+
+test "a sheet has an instruction for each step, in filing order" {
+  with_server(() => {
+    tax = first_order()
+    _ = enter_release(tax.volume, 2, "~2")
+    _ = scenes.lose(tax.ship("T1").int_at("id"))
+    _ = enter_release(tax.volume, 3, "+10 -3 ~1")
+    path = "/shipments/{tax.ship("T2").int_at("id")}/sheet"
+
+    sheet = tax.firm.client.get(path)
+    lines = sheet.body.lines()
+    expect lines[..3] == [
+      "Tax",
+      "Filing instructions for order 1, packet 2",
+      "Current through release 3. Pages enclosed: 3.",
+    ]
+
+    expect lines.last_items(5) == [
+      "",
+      "Replace  page 1, enclosed from release 3",
+      "Replace  page 2, enclosed from release 2 (sent again, no charge)",
+      "Remove   page 3",
+      "Add      page 10, enclosed from release 3",
+    ]
+
+    expect add_account("Boyd").client.get(path).status() == 404
+  })
+}
