@@ -1,0 +1,100 @@
+// Tests of the whole server: who may reach what, odd requests, races between routes, and faults.
+import keys
+import tasks
+import server/access_test { Customer }
+import server/request_search
+import server/scenarios
+import server/test_db
+import ./scenes { add_account, admin, enter_release, first_order, steps_in, test_keys, with_server }
+
+with scenarios
+with Keys, keys.KeyChecks = test_keys()
+
+// A firm with an invoice, a lost parcel, an unbilled shipment, pages owed, and an unused order.
+fn set_up_firm(name: Str) -> Customer {
+  tax = first_order(name)
+  _ = enter_release(tax.volume, 2, "~1 -2")
+  lost = tax.ship("{name}-1").int_at("id")
+  _ = (tax.invoice(), scenes.lose(lost), enter_release(tax.volume, 3, "~3"))
+  _ = (tax.ship("{name}-2"), enter_release(tax.volume, 4, "+4"))
+  _ = scenes.order_as(tax.firm.client, tax.firm.id, scenes.add_volume("Torts"), 0)
+  _ = scenes.add_volume("Trusts")
+  for list in ["/volumes", "/owed"] {
+    _ = tax.firm.client.get("{list}?after={tax.firm.client.get("{list}?limit=1").text_at("next")}")
+  }
+
+  Customer {
+    people: [tax.firm.client],
+    staff: [admin()],
+    staff_only: ["POST /accounts/*", "POST /volumes/*", "POST /shipments/*", "POST /invoices"],
+    never_changes: [
+      ([tax.firm.client], "select * from shipment"),
+      ([tax.firm.client], "select * from invoice"),
+      ([tax.firm.client], "select * from page_change"),
+    ],
+  }
+}
+
+// This finds each route by itself, including any that's added later.
+test "each route keeps firms apart" {
+  set_time_limit(5m)
+  access_test.run(
+    with_server,
+    set_up_firm,
+    [
+      :shared("GET /volumes/*"),  // The catalog is the same for everyone.
+      :shared_input("POST /orders", "volume_id"),
+    ],
+    read_rows: test_db.rows,
+  )
+}
+
+test "no sequence of requests gets a 500 or breaks a rule of the database" (
+  seed: request_search.Seed,
+) {
+  set_time_limit(5m)
+  request_search.run(with_server, seed, set_up_firm)
+}
+
+test "a release, a loss, a shipment and an invoice may all happen at once" {
+  with_server(() => {
+    tax = first_order()
+    _ = enter_release(tax.volume, 2, "~1 ~2")
+    first = tax.ship("T1").int_at("id")
+    _ = enter_release(tax.volume, 3, "~3")
+    code = tax.packet().text_at("code")
+
+    starts_with = each(0..4)
+    statuses = tasks.map_index(4, i => match (i + starts_with) % 4 {
+      0 => enter_release(tax.volume, 4, "~1").status()
+      1 => scenes.lose(first).status()
+      2 => tax.invoice().status()
+      else => tax.ship_packed("T2", code).status()
+    })
+
+    // Only the shipment can be refused, since its packet may have gone stale.
+    is_shipped = admin().get("/shipments").int_at("items.size") == 2
+    expect statuses.sorted() == [200, 201, 201, if is_shipped { 201 } else { 409 }]
+    owed = steps_in(tax.packet()).join("; ")
+    expect owed == "1: 1>4, 40; 2: 1>2, 0" + if is_shipped { "" } else { "; 3: 1>3, 30" }
+    _ = (tax.ship("T3"), tax.invoice())
+    expect test_db.rows("select sum(cents) from invoice")[0][0] == "110"
+  })
+}
+
+test "whatever fails, a retry ships once and bills once" {
+  set_time_limit(5m)
+  with_server(() => {
+    tax = first_order()
+    _ = enter_release(tax.volume, 2, "~1 ~2")
+    code = tax.packet().text_at("code")
+    packer = admin().with_header("idempotency-key", "ship")
+    simulate(() => { _ = (tax.ship_packed("T1", code, packer), tax.invoice()) })
+
+    expect tax.ship_packed("T1", code, packer).status() == 201
+    _ = tax.invoice()
+    expect steps_in(tax.packet()).is_empty() and scenes.billable(admin()).is_empty()
+    invoices = admin().get("/invoices")
+    expect invoices.int_at("items.size") == 1 and invoices.int_at("items.0.cents") == 40
+  })
+}
