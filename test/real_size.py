@@ -1,0 +1,115 @@
+#!/usr/bin/env python3
+"""Runs the built server on the largest releases, and on a morning's rush in the warehouse."""
+import json
+import os
+import secrets
+import subprocess
+import time
+import urllib.error
+import urllib.request
+from concurrent.futures import ThreadPoolExecutor
+
+TOKEN = secrets.token_hex(16)
+URL = os.environ["URL"]
+MOST_CHANGES = 10_000
+HIGHEST_PRICE = 1_000_000
+
+
+def call(method, path, body=None):
+    request = urllib.request.Request(
+        URL + path,
+        method=method,
+        data=None if body is None else json.dumps(body).encode(),
+        headers={"Authorization": f"Bearer {TOKEN}", "Content-Type": "application/json"},
+    )
+    began = time.monotonic()
+    try:
+        with urllib.request.urlopen(request, timeout=60) as reply:
+            text = reply.read().decode()
+    except urllib.error.HTTPError as refusal:
+        raise AssertionError(f"{method} {path}: {refusal.code} {refusal.read().decode()}")
+    if (took := time.monotonic() - began) > 1:
+        print(f"{method} {path} took {took:.2f} s", flush=True)
+    return text if path.endswith("/sheet") else json.loads(text)
+
+
+def wait_until_up():
+    for _ in range(600):
+        try:
+            return urllib.request.urlopen(URL + "/healthz", timeout=5).close()
+        except OSError:
+            time.sleep(0.1)
+    raise AssertionError("the server didn't start")
+
+
+def release(volume, number, action, pages, price):
+    changes = [{"page": page, "action": action} for page in pages]
+    body = {"number": number, "cents_per_page": price, "changes": changes}
+    call("POST", f"/volumes/{volume}/releases", body)
+
+
+def new_order(volume, start):
+    firm = call("POST", "/accounts", {"name": "A firm", "role": "subscriber"})["id"]
+    body = {"subscriber_id": firm, "volume_id": volume, "start_release": start}
+    return call("POST", "/orders", body)
+
+
+def ship(order):
+    body = {
+        "subscriber_id": order["subscriber_id"],
+        "volume_id": order["volume_id"],
+        "tracking": secrets.token_hex(8),
+        "packet_code": call("GET", f"/orders/{order['id']}/packet")["code"],
+    }
+    return call("POST", "/shipments", body)
+
+
+def invoice(order):
+    return call("POST", "/invoices", {"subscriber_id": order["subscriber_id"]})["cents"]
+
+
+def largest_releases():
+    volume = call("POST", "/volumes", {"title": "Everything"})["id"]
+    pages = [f"{'1-' * 13}{n:06}" for n in range(MOST_CHANGES)]
+    release(volume, 1, "add", pages, HIGHEST_PRICE)
+    for number in range(2, 6):
+        release(volume, number, "replace", pages, HIGHEST_PRICE)
+    assert [entry["page"] for entry in call("GET", f"/volumes/{volume}/pages")["pages"]] == pages
+
+    orders = [new_order(volume, 0) for _ in range(25)]
+    call("POST", f"/shipments/{ship(orders[0])['id']}/loss", {})
+    owed = call("GET", f"/owed?volume_id={volume}")["items"]
+    assert [line["resent_pages"] for line in owed] == [MOST_CHANGES] + [0] * 24
+    assert [line["new_pages"] for line in owed] == [0] + [MOST_CHANGES] * 24
+
+    again = ship(orders[0])
+    assert again["cents"] == 0
+    assert call("GET", f"/shipments/{again['id']}/sheet").count("no charge") == MOST_CHANGES
+    assert invoice(orders[0]) == MOST_CHANGES * HIGHEST_PRICE
+
+
+def warehouse_rush():
+    volume = call("POST", "/volumes", {"title": "Tax"})["id"]
+    pages = [f"{n // 50 + 1}-{n % 50 + 1}" for n in range(2000)]
+    release(volume, 1, "add", pages, 10)
+    for number in range(2, 101):
+        release(volume, number, "replace", pages[number % 10 :: 10], 10)
+
+    with ThreadPoolExecutor(8) as packers:
+        orders = list(packers.map(lambda _: new_order(volume, 98), range(100)))
+        assert [parcel["page_count"] for parcel in packers.map(ship, orders)] == [400] * 100
+        assert list(packers.map(invoice, orders)) == [4000] * 100
+    assert all(line["new_pages"] == 0 for line in call("GET", f"/owed?volume_id={volume}")["items"])
+    assert call("GET", "/billable")["items"] == []
+
+
+server = subprocess.Popen([os.environ["PROGRAM"]], env={**os.environ, "ADMIN_TOKEN": TOKEN})
+try:
+    wait_until_up()
+    for scene in (largest_releases, warehouse_rush):
+        began = time.monotonic()
+        scene()
+        print(f"{scene.__name__} took {time.monotonic() - began:.1f} s", flush=True)
+finally:
+    server.terminate()
+    server.wait()
