@@ -128,5 +128,9 @@ pub Migrations is db.Schema {
             and standing_order.subscriber_id = invoice.subscriber_id)
         """,
     ),
+    db.step(
+      "index_steps_by_page",
+      "create index shipped_step_by_page on shipped_step (order_id, page)",
+    ),
   ]
 }

@@ -42,7 +42,8 @@ fn main() {
     fail config.invalid("ADMIN_TOKEN", "it's under 16 bytes, so it could be guessed")
   }
 
-  http_config = http.Config { max_body: 65_536 }
+  // A packet for a large volume with a long history can need more than the usual 250 ms of CPU.
+  http_config = http.Config { max_body: 65_536, cpu: 2s }
 
   // Check the settings first, since a migration can't be undone.
   http_config.validate(host)

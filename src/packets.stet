@@ -10,7 +10,7 @@ import server/verbs { Verbs }
 import ./access { User }
 import ./catch_up { History, Sent, Step }
 import ./orders { Order }
-import ./pages { Change }
+import ./pages { Label }
 import ./volumes
 
 pub fn add_routes(edit router: http.Router<Text>) {
@@ -27,13 +27,40 @@ pub data Packet is Json {
   steps: List<Step>,
 }
 
+// The order's last packet left its binder current, and it began so. A page can only have gone out
+// of date since then if a later release changed it, or if it was in a parcel that's lost.
+fn pages_in_doubt(edit tx: Tx, user: User, order: Order) -> List<Label> {
+  shipped_through = tx.one<Int>("""
+    select through_release from {user.shipments()} where order_id = {order.id}
+    order by number desc limit 1
+    """)
+    else order.start_release
+
+  tx.all<Label>("""
+    select page from {access.page_changes()}
+    where volume_id = {order.volume_id} and release > {shipped_through}
+    union
+    select step.page from {user.shipments()} parcel join {user.shipped_steps()} step
+      on step.order_id = parcel.order_id and step.shipment_number = parcel.number
+    where parcel.order_id = {order.id} and parcel.lost_at is not null
+    """)
+}
+
+// Each page's step depends on that page's history alone, so the settled pages are left out.
 fn history_of(edit tx: Tx, user: User, order: Order) -> History {
-  changes = tx.all<Change>("select * from {volumes.priced_changes(order.volume_id)} change")
+  in_doubt = pages_in_doubt(edit tx, user, order)
+  changes = volumes.changes_to(edit tx, order.volume_id, in_doubt)
+
+  // This looks each page up by the index, as `changes_to` does.
   sent = tx.all<Sent>("""
-    select step.page, step.put_in, parcel.lost_at is not null as is_lost
-    from {user.shipped_steps()} step join {user.shipments()} parcel
-      on parcel.order_id = step.order_id and parcel.number = step.shipment_number
-    where step.order_id = {order.id} order by step.shipment_number
+    select step.page, step.put_in, step.shipment_number in (
+      select number from {user.shipments()} parcel
+      where parcel.order_id = {order.id} and parcel.lost_at is not null) as is_lost
+    from unnest({in_doubt}::text[]) wanted (page)
+    cross join lateral (
+      select * from {user.shipped_steps()} found
+      where found.order_id = {order.id} and found.page = wanted.page offset 0) step
+    order by step.shipment_number
     """)
 
   History { changes, start_release: order.start_release, sent }

@@ -64,7 +64,8 @@ fn add_release(editor: Editor, edit tx: Tx, id: Int, new: NewRelease) -> Created
     fail error.conflict("the volume's next release is {next}", code: "release_out_of_turn")
   }
 
-  if pages.first_mistake(changes_of(edit tx, id), new.changes) is some((at, mistake)) {
+  earlier = changes_to(edit tx, id, Set.of(new.changes.map(asked => copy asked.page)).keys())
+  if pages.first_mistake(earlier, new.changes) is some((at, mistake)) {
     fail error.with_field(explain(mistake), "changes[{at}].page")
   }
 
@@ -91,18 +92,21 @@ fn list_releases(_: User, edit tx: Tx, id: Int, paging: owned.Wanted<100>) -> Pa
 
 // ## Pages
 
-// Every change that the volume's releases have made, each with its release's price.
-pub fn priced_changes(volume_id: Int) -> sql.Rows<Change> {
-  """
-    select change.page, change.release, change.action, priced.cents_per_page
-    from {access.page_changes()} change join {access.releases()} priced
-      on priced.volume_id = change.volume_id and priced.number = change.release
-    where change.volume_id = {volume_id}
-    """
-}
-
-fn changes_of(edit tx: Tx, volume_id: Int) -> List<Change> {
-  tx.all<Change>("select * from {priced_changes(volume_id)} change")
+// The whole history of just these pages.
+//
+// `lateral` with `offset 0` makes Postgres look each page up by the index. With `page = any(…)` it
+// may compare every row with every label, which takes seconds for a large release. Releases are
+// numbered from 1 with no gaps, so their prices are read once, into an array.
+pub fn changes_to(edit tx: Tx, volume_id: Int, labels: [Label]) -> List<Change> {
+  tx.all<Change>("""
+    select change.page, change.release, change.action,
+      (array(select cents_per_page from {access.releases()} priced
+        where priced.volume_id = {volume_id} order by number))[change.release] as cents_per_page
+    from unnest({labels}::text[]) wanted (page)
+    cross join lateral (
+      select * from {access.page_changes()} found
+      where found.volume_id = {volume_id} and found.page = wanted.page offset 0) change
+    """)
 }
 
 data CurrentPage is Json { page: Label, release: Int }
@@ -111,7 +115,8 @@ data Checklist is Json { latest_release: Int, pages: List<CurrentPage> }
 // What an up-to-date binder holds, in filing order.
 fn list_pages(_: User, edit tx: Tx, id: Int) -> Checklist {
   volume = find(edit tx, id)
-  current = pages.pages_after(changes_of(edit tx, id))
+  labels = tx.all<Label>("select distinct page from {access.page_changes()} where volume_id = {id}")
+  current = pages.pages_after(changes_to(edit tx, id, labels))
   var listed = current.map((page, change) => CurrentPage { page, release: change.release })
   listed.sort_by(entry => pages.filing_key(entry.page))
   Checklist { latest_release: volume.latest_release, pages: listed }

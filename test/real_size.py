@@ -1,5 +1,5 @@
 #!/usr/bin/env python3
-"""Runs the built server on the largest releases, and on a morning's rush in the warehouse."""
+"""Runs the built server on the largest releases, a rush in the warehouse and a long history."""
 import json
 import os
 import secrets
@@ -103,10 +103,31 @@ def warehouse_rush():
     assert call("GET", "/billable")["items"] == []
 
 
+def long_history():
+    """A weekly service after twenty years, folded into a few releases, and firms that kept up."""
+    volume = call("POST", "/volumes", {"title": "Weekly"})["id"]
+    pages = [str(n) for n in range(MOST_CHANGES)]
+    release(volume, 1, "add", pages, 10)
+    orders = [new_order(volume, 0)]
+    for number in range(2, 21):
+        release(volume, number, "replace", pages, 10)
+        if number % 4 == 0:
+            ship(orders[0])
+    orders += [new_order(volume, 20) for _ in range(23)]
+    newcomer = new_order(volume, 0)
+
+    release(volume, 21, "replace", pages[:200], 10)
+    owed = call("GET", f"/owed?volume_id={volume}")["items"]
+    assert [line["new_pages"] for line in owed] == [200] * 24 + [MOST_CHANGES]
+    assert ship(orders[0])["page_count"] == 200
+    assert ship(newcomer)["page_count"] == MOST_CHANGES
+    assert len(call("GET", f"/volumes/{volume}/pages")["pages"]) == MOST_CHANGES
+
+
 server = subprocess.Popen([os.environ["PROGRAM"]], env={**os.environ, "ADMIN_TOKEN": TOKEN})
 try:
     wait_until_up()
-    for scene in (largest_releases, warehouse_rush):
+    for scene in (largest_releases, warehouse_rush, long_history):
         began = time.monotonic()
         scene()
         print(f"{scene.__name__} took {time.monotonic() - began:.1f} s", flush=True)
