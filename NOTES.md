@@ -8,6 +8,8 @@
   never makes a firm's bill larger or smaller. There's no credit for the page that it never got.
 - **How are pages priced?** SPEC.md doesn't say. Each release has a price per page, in cents. A firm
   that skips a page because it was replaced doesn't pay for it.
+- **Does a paused order get its lost pages?** Not until it's resumed, since a packet has to bring the
+  whole binder up to date. They stay owed and free, but the rest of that packet is charged.
 
 ## Rules that must always hold
 1. Following a packet's instructions leaves exactly the current pages in my binder.
@@ -16,3 +18,22 @@
 4. I'm never billed twice for anything: a page is charged once, and a charge is on one invoice.
 5. What's recorded as shipped to me is what the warehouse packed, under a standing order of mine.
 6. No other firm sees or changes my orders, shipments or invoices.
+
+## Other rules
+- A page's label has 1 to 32 letters, digits, dots and hyphens, and case matters. The numbers in it
+  sort by value, so 2-9 is filed before 2-10. Roman numerals sort as letters.
+- A volume's releases are numbered from 1, and entered in turn. One has 1 to 10,000 changes, and a
+  price of 0 to 1,000,000 cents a page.
+- A release is final. A mistake is mended by the next one, and its price can't be changed.
+- A firm has one order, and so one binder, for each volume. Its `start_release` is the release that
+  the binder is already up to date with, or 0 for an empty one, which is charged for every page.
+- A paused order can't be shipped to, and still shows what it's owed.
+- A parcel holds one packet, and has a tracking number that no other has.
+- The warehouse records a parcel before it leaves. If a release or a loss has changed the packet
+  since it was packed, the shipment is refused with `stale_packet`, and has to be packed again.
+- A packet that only removes pages is still shipped, for its instructions, and is free.
+- A parcel counts as filed until it's recorded as lost, which can be at any time, even after later
+  ones. The next packet then fills the gaps.
+- A loss is final. If the parcel turns up, the firm throws it away, as each sheet says.
+- A shipment can be billed as soon as it's recorded. An invoice takes all of a firm's unbilled
+  charges, and is final. Payments, credits, tax and postage are outside this service.

@@ -1,4 +1,90 @@
 # Loose-Leaf Catch-Up Orders
 
-An HTTP service on Postgres for a legal publisher. SPEC.md says what it's for, and NOTES.md has its
-rules.
+A legal publisher's HTTP service, on Postgres. Editors enter releases, firms hold standing orders,
+and the warehouse records shipments and lost parcels. However many releases a firm has missed, the
+service works out one packet, with one set of filing instructions, that brings its binder up to
+date. Staff see what each firm is owed and what can be billed. NOTES.md has the open questions and
+the finer rules.
+
+## Running it
+It needs Postgres 14 or later. This starts it on 127.0.0.1:8080, with a development database:
+
+    stet build
+    export ADMIN_TOKEN=$(openssl rand -hex 16)
+    kit/bin/with-database tmp/main &
+
+To ship it, build with `stet release`, and set DATABASE_URL, ADMIN_TOKEN, HOST, PORT and HOSTS (the
+names that it answers to). It creates its own tables.
+
+Here a firm that has release 1 misses two more, and its catch-up parcel is lost:
+
+    api() { curl -s -w '\n' -H "Authorization: Bearer $ADMIN_TOKEN" "127.0.0.1:8080$@"; }
+    api /accounts --json '{"name": "Ames & Co", "role": "subscriber"}'
+    api /volumes --json '{"title": "Tax"}'
+    api /volumes/1/releases --json '{"number": 1, "cents_per_page": 10, "changes":
+      [{"page": "1-1", "action": "add"}, {"page": "1-2", "action": "add"}]}'
+    api /orders --json '{"subscriber_id": 2, "volume_id": 1, "start_release": 1}'
+    api /volumes/1/releases --json '{"number": 2, "cents_per_page": 12, "changes":
+      [{"page": "1-1", "action": "replace"}, {"page": "1-3", "action": "add"}]}'
+    api /volumes/1/releases --json '{"number": 3, "cents_per_page": 15, "changes":
+      [{"page": "1-1", "action": "replace"}, {"page": "1-2", "action": "remove"}]}'
+
+    code=$(api /orders/1/packet | cut -d '"' -f 8)
+    api /shipments --json '{"subscriber_id": 2, "volume_id": 1, "tracking": "1Z001",
+      "packet_code": "'$code'"}'
+    api /shipments/1/sheet          # replace 1-1, remove 1-2, add 1-3
+    api /shipments/1/loss -X POST
+    api /owed                       # two pages to send again, for 0 cents
+    api /billable                   # 27 cents, for the first parcel
+    api /invoices --json '{"subscriber_id": 2}'
+
+## Routes
+Each takes a bearer token. The roles are `subscriber`, `editor`, `warehouse` and `office`, which
+ADMIN_TOKEN has. The office may use every route. Staff can read everything, and a subscriber can
+read the volumes and their own records.
+
+| Route | Who writes | What it does |
+|-|-|-|
+| `GET`, `POST /accounts` | office | Lists or adds firms and staff |
+| `POST /accounts/:id/token` | office | Issues a token, and ends the account's last one |
+| `GET`, `POST /volumes` | editor | Lists or adds volumes |
+| `GET`, `POST /volumes/:id/releases` | editor | Lists or enters releases |
+| `GET /volumes/:id/pages` | | The current pages, in filing order |
+| `GET`, `POST /orders` | subscriber | Lists or places standing orders. Filters: `subscriber_id`, `volume_id` |
+| `PATCH /orders/:id` | subscriber | Pauses or resumes one, by `{"is_active": false}` or `true` |
+| `DELETE /orders/:id` | subscriber | Withdraws one that has no shipments |
+| `GET /orders/:id/packet` | | The packet that's owed now, and its `code` |
+| `GET`, `POST /shipments` | warehouse | Lists or records parcels. Filters: `order_id`, `invoice_id`, `tracking` |
+| `GET /shipments/:id`, `/shipments/:id/sheet` | | What a parcel held, as JSON or as a sheet to print |
+| `POST /shipments/:id/loss` | warehouse | Records that it's lost |
+| `GET /owed` | | What's owed on each order. Filters: `subscriber_id`, `volume_id` |
+| `GET /billable` | | Each firm's charges that aren't on an invoice. Filter: `subscriber_id` |
+| `GET`, `POST /invoices` | office | Lists invoices, or bills all of a firm's charges. Filter: `subscriber_id` |
+
+Each of a packet's `steps` has a `page`, and the releases whose editions to `take_out` and `put_in`,
+either of which may be null. A list has `items`, and a `next` to pass as `?after=` if there are more.
+A refusal has an `error`, and often a `code`. A write that's repeated with the same
+`Idempotency-Key` header is done once, except that each request for a token gets a new one.
+`GET /healthz` needs no token.
+
+## What's proved, and what isn't
+**Proved,** for any history of releases and parcels that the calculation is given
+(src/catch_up.stet and src/pages.stet):
+- Following a packet's steps leaves exactly the current pages in the binder, taking it that the firm
+  filed every parcel that isn't recorded as lost. No step is needless, and no page is listed twice.
+- A packet never includes a page that has since been replaced or removed.
+- A page is free if it was shipped before, and so is any that the firm would have but for a lost
+  parcel. Every other page costs its release's price.
+- A release's changes pass their check exactly when they add only missing pages, replace or remove
+  only pages that are there, and name no page twice.
+
+**Only tested:** finding that history in SQL, which leaves out the pages that can't be out of date;
+saving a packet and totaling it; matching a shipment to its order and to what was packed; the
+sheet's words and the order of its pages; what's shown as owed and billable; and who may do what.
+The tests compare generated histories with a model of a real binder, try each route as the wrong
+firm, and inject races, crashes and lost replies. test/real_size.py runs the built program on
+releases of 10,000 pages and on a volume with 200,000 changes.
+
+**Checked by the database at each write:** a firm is charged for an edition of a page at most once,
+a shipment's charge never changes or moves to another invoice, and an invoice is the sum of that
+firm's shipments on it.
