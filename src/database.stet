@@ -132,5 +132,38 @@ pub Migrations is db.Schema {
       "index_steps_by_page",
       "create index shipped_step_by_page on shipped_step (order_id, page)",
     ),
+
+    // Every packet is worked out from the releases, so they're final.
+    db_rules.on_update("release_is_final", "release", "false"),
+    db_rules.on_delete("release_is_kept", "release", "false"),
+    db_rules.on_update("change_is_final", "page_change", "false"),
+    db_rules.on_delete("change_is_kept", "page_change", "false"),
+    // `now()` is when the transaction began, so a change can't be added to a release afterward.
+    // This runs once for a statement. `on_insert` runs for each row, and slows a release by half.
+    db.step(
+      "change_comes_with_release",
+      """
+        create function refuse_late_change() returns trigger language plpgsql as $$ begin
+          if exists (
+            select from (select distinct volume_id, release as number from added) parent
+            join release using (volume_id, number) where release.entered_at <> now())
+          then raise check_violation using constraint = 'change_comes_with_release';
+          end if;
+          return null;
+        end $$;
+        create trigger change_comes_with_release after insert on page_change
+          referencing new table as added execute function refuse_late_change()
+        """,
+    ),
+    // A gap would give pages the wrong prices, as `volumes.changes_to` finds those by position.
+    db_rules.always(
+      "releases_are_in_turn",
+      "volume",
+      """
+        latest_release = (select count(*) from release where release.volume_id = volume.id)
+          and latest_release
+            = (select coalesce(max(number), 0) from release where release.volume_id = volume.id)
+        """,
+    ),
   ]
 }

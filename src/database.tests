@@ -16,6 +16,7 @@ fn set_up() {
   _ = (tax.ship("T1"), tax.invoice(), scenes.lose(1), tax.ship("T2"))
   _ = enter_release(tax.volume, 3, "~2")
   _ = (tax.ship("T3"), scenes.add_account("Boyd"))
+  scenarios.wait(1s)
 }
 
 // Returns why the database refused the writes, or none if it took them.
@@ -73,5 +74,42 @@ test "the database refuses an invoice that repeats a charge, or has another firm
       "insert into invoice values (2, 2, 30)",
       "update shipment set invoice_id = 2 where id = 3",
     ]) is none
+  })
+}
+
+test "the database refuses to change, drop or add to a release" {
+  with_server(() => {
+    set_up()
+    expect is_refused_by("release_is_final", ["update release set cents_per_page = 99"])
+    expect is_refused_by("change_is_final", ["update page_change set action = 'remove'"])
+    expect is_refused_by("change_is_kept", ["delete from page_change where release = 3"])
+    expect refusal(["truncate page_change"]) is not none  // This refusal names no rule.
+    expect is_refused_by("change_comes_with_release", [
+      "insert into page_change values (1, 3, '9', 'add')",
+    ])
+
+    expect refusal([
+      "insert into release values (1, 4, 40)",
+      "update volume set latest_release = 4",
+    ]) is none
+
+    expect is_refused_by("release_is_kept", [
+      "delete from release where number = 4",
+      "update volume set latest_release = 3",
+    ])
+  })
+}
+
+test "the database refuses a release that's out of turn" {
+  with_server(() => {
+    set_up()
+    expect is_refused_by("releases_are_in_turn", ["update volume set latest_release = 4"])
+    expect is_refused_by("releases_are_in_turn", ["insert into release values (1, 4, 40)"])
+    for latest in [4, 5] {
+      expect is_refused_by("releases_are_in_turn", [
+        "insert into release values (1, 5, 50)",
+        "update volume set latest_release = {latest}",
+      ])
+    }
   })
 }
