@@ -165,5 +165,51 @@ pub Migrations is db.Schema {
             = (select coalesce(max(number), 0) from release where release.volume_id = volume.id)
         """,
     ),
+
+    // A page is free if it's among the saved steps, so those are final too. They also keep their
+    // shipment from being deleted.
+    db_rules.on_update("step_is_final", "shipped_step", "false"),
+    db_rules.on_delete("step_is_kept", "shipped_step", "false"),
+    db.step(
+      "step_comes_with_shipment",
+      """
+        create function refuse_late_step() returns trigger language plpgsql as $$ begin
+          if exists (
+            select from (select distinct order_id, shipment_number as number from added) parent
+            join shipment using (order_id, number) where shipment.shipped_at <> now())
+          then raise check_violation using constraint = 'step_comes_with_shipment';
+          end if;
+          return null;
+        end $$;
+        create trigger step_comes_with_shipment after insert on shipped_step
+          referencing new table as added execute function refuse_late_step()
+        """,
+    ),
+    db_rules.on_update(
+      "parcel_is_final",
+      "shipment",
+      """
+        new.id = old.id and new.order_id = old.order_id and new.number = old.number
+          and new.tracking = old.tracking and new.through_release = old.through_release
+          and new.page_count = old.page_count and new.shipped_at = old.shipped_at
+        """,
+    ),
+    db_rules.on_update(
+      "loss_is_final",
+      "shipment",
+      "old.lost_at is null or new.lost_at = old.lost_at",
+    ),
+    // This adds the count of pages to `shipment_adds_up`. A second rule would cost more, since each
+    // one runs for every step.
+    db_rules.on_insert(
+      "shipment_adds_up_in_full",
+      "shipment",
+      """
+        (select count(*) > 0 and sum(step.cents) = new.cents and count(step.put_in) = new.page_count
+          from shipped_step step
+          where step.order_id = new.order_id and step.shipment_number = new.number)
+        """,
+    ),
+    db_rules.drop("shipment_adds_up"),
   ]
 }

@@ -47,7 +47,7 @@ test "the database refuses a second charge for a page, whichever code tries" {
       "insert into shipped_step values (1, 3, '1', 1, 2, true, 20)",
     ])
 
-    expect is_refused_by("shipment_adds_up", [
+    expect is_refused_by("shipment_adds_up_in_full", [
       "insert into shipment values (4, 1, 4, 'T4', 3, 1, 20)",
     ])
 
@@ -111,5 +111,56 @@ test "the database refuses a release that's out of turn" {
         "update volume set latest_release = {latest}",
       ])
     }
+  })
+}
+
+test "the database refuses to change, drop or add to what was shipped" {
+  with_server(() => {
+    set_up()
+    expect is_refused_by("step_is_final", ["update shipped_step set cents = 0"])
+    expect is_refused_by("step_is_kept", ["delete from shipped_step"])
+    expect refusal(["truncate shipped_step"]) is not none  // This refusal names no rule.
+    expect is_refused_by("step_comes_with_shipment", [
+      "insert into shipped_step values (1, 3, '3', 1, null, false, 0)",
+    ])
+
+    expect is_refused_by("shipped_step_order_id", ["delete from shipment where id = 3"])
+
+    changes: List<sql.Statement> = [
+      "update shipment set page_count = 9",
+      "update shipment set through_release = 2 where id = 3",
+      "update shipment set tracking = 'T9' where id = 3",
+      "update shipment set shipped_at = now()",
+      "update shipment set id = 9 where id = 3",
+    ]
+
+    for change in changes { expect is_refused_by("parcel_is_final", [change]) }
+  })
+}
+
+test "the database takes a loss once, and refuses to undo it" {
+  with_server(() => {
+    set_up()
+    expect is_refused_by("loss_is_final", ["update shipment set lost_at = null"])
+    expect is_refused_by("loss_is_final", ["update shipment set lost_at = now() where id = 1"])
+    expect refusal(["update shipment set lost_at = now() where id = 2"]) is none
+  })
+}
+
+// Returns the writes that record a parcel with one page in it, which costs 10 cents.
+fn parcel(page_count: Int = 1, cents: Int = 10) -> List<sql.Statement> {
+  [
+    "insert into shipment values (4, 1, 4, 'T4', 3, {page_count}, {cents})",
+    "insert into shipped_step values (1, 4, '3', null, 1, false, 10)",
+  ]
+}
+
+test "the database refuses a shipment whose totals aren't those of its steps" {
+  with_server(() => {
+    set_up()
+    expect is_refused_by("shipment_adds_up_in_full", parcel(page_count: 2))
+    expect is_refused_by("shipment_adds_up_in_full", parcel(cents: 11))
+    expect is_refused_by("shipment_adds_up_in_full", parcel(page_count: 0, cents: 0)[..1])
+    expect refusal(parcel()) is none
   })
 }
