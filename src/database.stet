@@ -211,5 +211,56 @@ pub Migrations is db.Schema {
         """,
     ),
     db_rules.drop("shipment_adds_up"),
+
+    // A packet takes it that the binder was current at `start_release`, and again at each
+    // shipment's `through_release`.
+    db_rules.on_insert(
+      "order_starts_at_a_release",
+      "standing_order",
+      "new.start_release <= (select latest_release from volume where volume.id = new.volume_id)",
+    ),
+    db_rules.on_update(
+      "order_only_pauses",
+      "standing_order",
+      """
+        new.id = old.id and new.subscriber_id = old.subscriber_id and new.volume_id = old.volume_id
+          and new.start_release = old.start_release
+        """,
+    ),
+    // As an `on_insert`, this join would have all shipments take turns to commit.
+    db.step(
+      "shipment_fits_its_order",
+      """
+        create function refuse_unfit_shipment() returns trigger language plpgsql as $$ begin
+          if not exists (
+            select from standing_order ordered join volume on volume.id = ordered.volume_id
+            where ordered.id = new.order_id and ordered.is_active
+              and volume.latest_release = new.through_release)
+          then raise check_violation using constraint = 'shipment_fits_its_order';
+          end if;
+          return null;
+        end $$;
+        create trigger shipment_fits_its_order after insert on shipment
+          for each row execute function refuse_unfit_shipment()
+        """,
+    ),
+    db_rules.on_insert(
+      "shipments_are_in_turn",
+      "shipment",
+      "new.number = (select count(*) from shipment parcel where parcel.order_id = new.order_id)",
+    ),
+
+    db_rules.on_update("invoice_is_final", "invoice", "false"),
+    // `invoice_adds_up` doesn't count another firm's shipment, which would then never be billed.
+    db_rules.always(
+      "invoice_is_one_firms",
+      "invoice",
+      """
+        not exists (
+          select from shipment join standing_order on standing_order.id = shipment.order_id
+          where shipment.invoice_id = invoice.id
+            and standing_order.subscriber_id <> invoice.subscriber_id)
+        """,
+    ),
   ]
 }

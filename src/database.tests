@@ -148,10 +148,15 @@ test "the database takes a loss once, and refuses to undo it" {
 }
 
 // Returns the writes that record a parcel with one page in it, which costs 10 cents.
-fn parcel(page_count: Int = 1, cents: Int = 10) -> List<sql.Statement> {
+fn parcel(
+  page_count: Int = 1,
+  cents: Int = 10,
+  number: Int = 4,
+  through: Int = 3,
+) -> List<sql.Statement> {
   [
-    "insert into shipment values (4, 1, 4, 'T4', 3, {page_count}, {cents})",
-    "insert into shipped_step values (1, 4, '3', null, 1, false, 10)",
+    "insert into shipment values (4, 1, {number}, 'T4', {through}, {page_count}, {cents})",
+    "insert into shipped_step values (1, {number}, '3', null, 1, false, 10)",
   ]
 }
 
@@ -162,5 +167,57 @@ test "the database refuses a shipment whose totals aren't those of its steps" {
     expect is_refused_by("shipment_adds_up_in_full", parcel(cents: 11))
     expect is_refused_by("shipment_adds_up_in_full", parcel(page_count: 0, cents: 0)[..1])
     expect refusal(parcel()) is none
+  })
+}
+
+test "the database refuses a shipment that's out of turn, out of date or for a paused order" {
+  with_server(() => {
+    set_up()
+    for number in [0, 5] {
+      expect is_refused_by("shipments_are_in_turn", parcel(number: number))
+    }
+
+    for through in [2, 4] {
+      expect is_refused_by("shipment_fits_its_order", parcel(through: through))
+    }
+
+    expect refusal(["update standing_order set is_active = false"]) is none
+    expect is_refused_by("shipment_fits_its_order", parcel())
+  })
+}
+
+test "the database refuses to start an order at a future release, or to move one" {
+  with_server(() => {
+    set_up()
+    expect is_refused_by("order_starts_at_a_release", [
+      "insert into standing_order values (2, 3, 1, 4)",
+    ])
+
+    expect refusal(["insert into standing_order values (2, 3, 1, 3)"]) is none
+    other_volume = scenes.add_volume("Torts")
+    changes: List<sql.Statement> = [
+      "update standing_order set start_release = 0",
+      "update standing_order set subscriber_id = 1 where id = 2",
+      "update standing_order set volume_id = {other_volume} where id = 1",
+    ]
+
+    for change in changes { expect is_refused_by("order_only_pauses", [change]) }
+  })
+}
+
+test "the database refuses to add a charge to an invoice that has been issued" {
+  with_server(() => {
+    set_up()
+    expect is_refused_by("invoice_is_final", [
+      "update invoice set cents = 50",
+      "update shipment set invoice_id = 1 where id = 3",
+    ])
+
+    boyd = scenes.add_account("Boyd")
+    order = scenes.order_as(boyd.client, boyd.id, 1, 0).int_at("id")
+    id = scenes.Binder { firm: boyd, volume: 1, order }.ship("T4").int_at("id")
+    expect is_refused_by("invoice_is_one_firms", [
+      "update shipment set invoice_id = 1 where id = {id}",
+    ])
   })
 }
