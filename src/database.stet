@@ -145,8 +145,9 @@ pub Migrations is db.Schema {
       """
         create function refuse_late_change() returns trigger language plpgsql as $$ begin
           if exists (
-            select from (select distinct volume_id, release as number from added) parent
-            join release using (volume_id, number) where release.entered_at <> now())
+            select from (select distinct volume_id, release from added) parent
+            where now() <> (select entered_at from release
+              where release.volume_id = parent.volume_id and release.number = parent.release))
           then raise check_violation using constraint = 'change_comes_with_release';
           end if;
           return null;
@@ -170,13 +171,16 @@ pub Migrations is db.Schema {
     // shipment from being deleted.
     db_rules.on_update("step_is_final", "shipped_step", "false"),
     db_rules.on_delete("step_is_kept", "shipped_step", "false"),
+    // With a join in place of the subquery, this would scan the shipments, and so conflict with
+    // every other packer's.
     db.step(
       "step_comes_with_shipment",
       """
         create function refuse_late_step() returns trigger language plpgsql as $$ begin
           if exists (
-            select from (select distinct order_id, shipment_number as number from added) parent
-            join shipment using (order_id, number) where shipment.shipped_at <> now())
+            select from (select distinct order_id, shipment_number from added) parent
+            where now() <> (select shipped_at from shipment
+              where shipment.order_id = parent.order_id and shipment.number = parent.shipment_number))
           then raise check_violation using constraint = 'step_comes_with_shipment';
           end if;
           return null;
