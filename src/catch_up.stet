@@ -32,12 +32,12 @@ pub Step is Row
 
 // ## The rules' terms
 
-spec fn History.edition_at_start(self, page: Label) -> Int? {
+pub spec fn History.edition_at_start(self, page: Label) -> Int? {
   edition(@changes.filter(change => change.release <= @start_release), page)
 }
 
 // What's filed at this page after every parcel that wasn't lost.
-spec fn filed(at_start: Int?, sent: [Sent], page: Label) -> Int? {
+pub spec fn filed(at_start: Int?, sent: [Sent], page: Label) -> Int? {
   claim result == at_start or any step in sent { step.page == page }
 
   last = sent.last() else return at_start
@@ -45,7 +45,7 @@ spec fn filed(at_start: Int?, sent: [Sent], page: Label) -> Int? {
   filed(at_start, sent[..sent.size - 1], page)
 }
 
-spec fn History.held(self, page: Label) -> Int? { filed(@edition_at_start(page), @sent, page) }
+pub spec fn History.held(self, page: Label) -> Int? { filed(@edition_at_start(page), @sent, page) }
 
 // What would be filed at this page if every parcel had arrived.
 spec fn History.held_without_losses(self, page: Label) -> Int? {
@@ -54,11 +54,11 @@ spec fn History.held_without_losses(self, page: Label) -> Int? {
 }
 
 // What's filed at this page after following the steps, if `before` was filed there.
-spec fn after_following(steps: [Step], page: Label, before: Int?) -> Int? {
+pub spec fn after_following(steps: [Step], page: Label, before: Int?) -> Int? {
   if steps.last_where(step => step.page == page) is some(step) { step.put_in } else { before }
 }
 
-spec fn History.was_shipped(self, page: Label, release: Int) -> Bool {
+pub spec fn History.was_shipped(self, page: Label, release: Int) -> Bool {
   @sent.any(earlier => earlier.page == page and earlier.put_in == release)
 }
 

@@ -1,0 +1,242 @@
+// Why a packet can be worked out from just the pages that are in doubt.
+//
+// The routes give `History.steps` only a part of a binder's history, which packets.stet picks out
+// in SQL. A Ledger is the whole of it, with a method for each write that the database allows. The
+// server never makes one. It's here for the proofs.
+import ./catch_up { History, Sent, Step, after_following, filed }
+import ./pages { Change, Edit, Label, PagePrice, edition, newest_change }
+
+pub type Ledger {
+  history: History = History { changes: [], start_release: 0, sent: [] },
+  latest_release: Int = 0,
+  shipped_through: Int = 0,  // the last shipment's release, or else the order's first
+}
+  claim 0 <= @history.start_release <= @shipped_through <= @latest_release
+  claim every change in @history.changes { change.release <= @latest_release }
+  claim has_no_ties(@history.changes)
+  // A page that isn't in doubt is current in the binder.
+  claim every page: Label {
+    is_in_doubt(@history, @shipped_through, page)
+      or @history.held(page) == edition(@history.changes, page)
+  }
+
+spec fn has_no_ties(changes: [Change]) -> Bool {
+  every one in changes {
+    every other in changes {
+      one.page != other.page or one.release != other.release or one == other
+    }
+  }
+}
+
+// This is what `packets.pages_in_doubt` asks in SQL.
+fn is_in_doubt(history: History, shipped_through: Int, page: Label) -> Bool {
+  history.changes.any(change => change.page == page and change.release > shipped_through)
+    or history.sent.any(step => step.page == page and step.is_lost)
+}
+
+spec fn sent_at(sent: [Sent], page: Label) -> [Sent] { sent.filter(step => step.page == page) }
+
+// `part` has all that happened to the pages in doubt, and nothing else. Only each page's own
+// shipments have to be in order, since SQL returns the rest in any order.
+spec fn is_part_in_doubt(part: History, whole: History, shipped_through: Int) -> Bool {
+  part.start_release == whole.start_release
+    and (every change: Change {
+      part.changes.has(change)
+        == (whole.changes.has(change) and is_in_doubt(whole, shipped_through, change.page))
+    })
+    and every page: Label {
+      if is_in_doubt(whole, shipped_through, page) {
+        sent_at(part.sent, page) == sent_at(whole.sent, page)
+      } else {
+        sent_at(part.sent, page).is_empty()
+      }
+    }
+}
+
+// The step is the one that `whole` calls for at its page.
+spec fn is_called_for(whole: History, step: Step) -> Bool {
+  step.take_out == whole.held(step.page)
+    and step.put_in == edition(whole.changes, step.page)
+    and step.put_in != step.take_out
+    and step.is_resent == (step.put_in is some(release) and whole.was_shipped(step.page, release))
+    and if step.is_resent or step.put_in is none {
+      step.cents == 0
+    } else {
+      newest_change(whole.changes, step.page)?.cents_per_page == step.cents
+    }
+}
+
+// ## The packet
+
+// This is what `packets.history_of` reads in SQL.
+pub fn Ledger.part_in_doubt(self) -> History {
+  claim is_part_in_doubt(result, @history, @shipped_through)
+
+  History {
+    changes: @history.changes.filter(
+      change => is_in_doubt(@history, @shipped_through, change.page)
+    ),
+    start_release: @history.start_release,
+    sent: @history.sent.filter(step => is_in_doubt(@history, @shipped_through, step.page)),
+  }
+}
+
+// The packet, as the routes work it out. These claims are about the whole history.
+pub fn Ledger.steps_from(self, part: History) -> List<Step> {
+  proved require is_part_in_doubt(part, @history, @shipped_through)
+
+  // Following the instructions leaves exactly the current pages, including those left out.
+  claim every page: Label {
+    after_following(result, page, @history.held(page)) == edition(@history.changes, page)
+  }
+
+  // Leaving pages out changes no step, and no page is listed twice.
+  claim every step in result { is_called_for(@history, step) }
+  claim every page: Label { result.count(step => step.page == page) <= 1 }
+
+  prove every page: Label { reads_the_same(part, @history, @shipped_through, page) } by {
+    part_reads_the_same(part, @history, @shipped_through, page)
+  }
+
+  part.steps()
+}
+
+// ## The writes
+
+pub fn Ledger.new() -> Ledger { Ledger {} }
+
+// Returns false if the release is refused.
+pub fn Ledger.add_release(edit self, edits: [Edit], cents_per_page: PagePrice) -> Bool {
+  if pages.first_mistake(@history.changes, edits) is not none { return false }
+
+  spec before = @history
+  release = @latest_release + 1
+  added =
+    edits.map(asked => Change { page: asked.page, release, action: asked.action, cents_per_page })
+  @history.changes.extend(added)
+  @latest_release = release
+
+  prove every page: Label {
+    if not is_in_doubt(@history, @shipped_through, page) {
+      newest_change(@history.changes, page) == newest_change(before.changes, page)
+    }
+  } by {
+    same_newest(@history.changes, before.changes, page)
+  }
+
+  prove @history.changes.filter(change => change.release <= @history.start_release)
+    == before.changes.filter(change => change.release <= before.start_release)
+
+  true
+}
+
+// Starts the binder afresh. Any earlier order has been withdrawn.
+pub fn Ledger.place_order(edit self, start_release: Int) {
+  require 0 <= start_release <= @latest_release
+
+  @history.start_release = start_release
+  @history.sent.clear()
+  @shipped_through = start_release
+
+  prove every page: Label {
+    if not is_in_doubt(@history, @shipped_through, page) {
+      @history.edition_at_start(page) == edition(@history.changes, page)
+    }
+  } by {
+    same_newest(
+      @history.changes.filter(change => change.release <= start_release),
+      @history.changes,
+      page,
+    )
+  }
+}
+
+// Ships the packet that's worked out from the pages in doubt, and returns its steps.
+pub fn Ledger.ship(edit self) -> List<Step> {
+  // The binder is then up to date at every page.
+  claim every page: Label { @history.held(page) == edition(@history.changes, page) }
+
+  spec before = @history
+  steps = @steps_from(@part_in_doubt())
+  if steps.is_empty() { return steps }
+
+  @history.sent.extend(steps.map(step => Sent {
+    page: step.page,
+    put_in: step.put_in,
+    is_lost: false,
+  }))
+
+  @shipped_through = @latest_release
+
+  prove every page: Label {
+    @history.held(page) == after_following(steps, page, before.held(page))
+  } by {
+    filed_after(before.edition_at_start(page), before.sent, steps, page)
+  }
+
+  steps
+}
+
+// Marks one step as lost, by its position among all that were shipped. A parcel's loss marks each
+// of its steps.
+pub fn Ledger.lose_step(edit self, at: Int) {
+  require 0 <= at < @history.sent.size
+
+  spec before = @history
+  @history.sent[at].is_lost = true
+
+  prove every page: Label {
+    if page != before.sent[at].page { @history.held(page) == before.held(page) }
+  } by {
+    filed_by_page(before.edition_at_start(page), before.sent, page)
+    filed_by_page(before.edition_at_start(page), @history.sent, page)
+  }
+}
+
+// ## Lemmas
+
+spec fn reads_the_same(part: History, whole: History, shipped_through: Int, page: Label) -> Bool {
+  if is_in_doubt(whole, shipped_through, page) {
+    part.held(page) == whole.held(page)
+      and newest_change(part.changes, page) == newest_change(whole.changes, page)
+      and every release: Int {
+        part.was_shipped(page, release) == whole.was_shipped(page, release)
+      }
+  } else {
+    part.held(page) is none and edition(part.changes, page) is none
+  }
+}
+
+proof fn part_reads_the_same(part: History, whole: History, shipped_through: Int, page: Label) {
+  require is_part_in_doubt(part, whole, shipped_through), has_no_ties(whole.changes)
+  claim reads_the_same(part, whole, shipped_through, page)
+
+  filed_by_page(part.edition_at_start(page), part.sent, page)
+  filed_by_page(whole.edition_at_start(page), whole.sent, page)
+  if is_in_doubt(whole, shipped_through, page) {
+    same_newest(part.changes, whole.changes, page)
+    same_newest(
+      part.changes.filter(change => change.release <= part.start_release),
+      whole.changes.filter(change => change.release <= whole.start_release),
+      page,
+    )
+  }
+}
+
+proof fn same_newest(a: [Change], b: [Change], page: Label) {
+  require has_no_ties(b)
+  require every change: Change { change.page != page or a.has(change) == b.has(change) }
+  claim newest_change(a, page) == newest_change(b, page)
+}
+
+proof fn filed_by_page(at_start: Int?, sent: [Sent], page: Label) {
+  claim filed(at_start, sent, page) == filed(at_start, sent_at(sent, page), page)
+}
+
+proof fn filed_after(at_start: Int?, sent: [Sent], steps: [Step], page: Label) {
+  claim filed(
+    at_start,
+    sent + steps.map(step => Sent { page: step.page, put_in: step.put_in, is_lost: false }),
+    page,
+  ) == after_following(steps, page, filed(at_start, sent, page))
+}
