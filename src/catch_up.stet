@@ -38,7 +38,7 @@ pub spec fn History.edition_at_start(self, page: Label) -> Int? {
 
 // What's filed at this page after every parcel that wasn't lost.
 pub spec fn filed(at_start: Int?, sent: [Sent], page: Label) -> Int? {
-  claim result == at_start or any step in sent { step.page == page }
+  claim result == at_start or any step in sent { step.page == page and step.put_in == result }
 
   last = sent.last() else return at_start
   if last.page == page and not last.is_lost { return last.put_in }

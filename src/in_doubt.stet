@@ -19,6 +19,15 @@ pub type Ledger {
     is_in_doubt(@history, @shipped_through, page)
       or @history.held(page) == edition(@history.changes, page)
   }
+  // The current pages that have been paid for are just those from before the last shipment.
+  claim every step in @history.sent {
+    if step.put_in is some(release) { release <= @shipped_through }
+  }
+  claim every page: Label {
+    if edition(@history.changes, page) is some(release) and release <= @shipped_through {
+      is_paid_for(@history, page, release)
+    }
+  }
 
 spec fn has_no_ties(changes: [Change]) -> Bool {
   every one in changes {
@@ -26,6 +35,13 @@ spec fn has_no_ties(changes: [Change]) -> Bool {
       one.page != other.page or one.release != other.release or one == other
     }
   }
+}
+
+// It has been shipped, or else the binder began with it and no parcel has touched it.
+spec fn is_paid_for(history: History, page: Label, release: Int) -> Bool {
+  history.was_shipped(page, release)
+    or (history.edition_at_start(page) == release
+      and not history.sent.any(step => step.page == page))
 }
 
 // This is what `packets.pages_in_doubt` asks in SQL.
@@ -93,6 +109,24 @@ pub fn Ledger.steps_from(self, part: History) -> List<Step> {
   // Leaving pages out changes no step, and no page is listed twice.
   claim every step in result { is_called_for(@history, step) }
   claim every page: Label { result.count(step => step.page == page) <= 1 }
+
+  // Losses make no difference to the charges. A firm pays for each current page that was printed
+  // since its last shipment, and for no other.
+  claim every step in result {
+    if newest_change(@history.changes, step.page) is some(newest)
+        and newest.action is not :remove
+        and newest.release > @shipped_through {
+      step.cents == newest.cents_per_page
+    } else {
+      step.cents == 0
+    }
+  }
+
+  claim every page: Label {
+    if edition(@history.changes, page) is some(release) and release > @shipped_through {
+      result.any(step => step.page == page)
+    }
+  }
 
   prove every page: Label { reads_the_same(part, @history, @shipped_through, page) } by {
     part_reads_the_same(part, @history, @shipped_through, page)
