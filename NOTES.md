@@ -35,5 +35,6 @@
 - A parcel counts as filed until it's recorded as lost, which can be at any time, even after later
   ones. The next packet then fills the gaps.
 - A loss is final. If the parcel turns up, the firm throws it away, as each sheet says.
+- A sheet has the volume's title on one line, with a space for each line break or control character.
 - A shipment can be billed as soon as it's recorded. An invoice takes all of a firm's unbilled
   charges, and is final. Payments, credits, tax and postage are outside this service.

@@ -22,12 +22,22 @@ fn instruction(step: Step) -> Text {
   "{verb}  page {step.page}, enclosed from release {release}{note}"
 }
 
+// A line break in a title could start a line that reads as an instruction.
+fn on_one_line(title: Str) -> Text {
+  var line = ""
+  for letter in title.chars {
+    line.push_char(if letter.is_unsafe_to_print() { ' ' } else { letter })
+  }
+
+  line
+}
+
 fn show_sheet(user: User, edit tx: Tx, id: Int) -> http.Response {
   contents = shipments.show_shipment(user, edit tx, id)
   shipment = contents.shipment
   order = error.found(tx.find<Order>(user.orders(), shipment.order_id))
   sheet = """
-    {volumes.find(edit tx, order.volume_id).title}
+    {on_one_line(volumes.find(edit tx, order.volume_id).title)}
     Filing instructions for order {order.id}, packet {shipment.number}
     Current through release {shipment.through_release}. Pages enclosed: {shipment.page_count}.
 
