@@ -53,6 +53,34 @@ fn instructions_in(reply: Reply) -> List<Instruction> {
   })
 }
 
+// Reads a parcel's sheet as the firm does, with the binder open, and checks each word against that.
+fn Model.read_sheet(self, id: Int) -> List<Instruction> {
+  sheet = admin().get("/shipments/{id}/sheet").body
+  [top, _advice, body] = sheet.split_text("\n\n").list() else panic("a sheet has three parts")
+  binder = @binder()
+  instructions = body.lines().map(line => match line.words().list() {
+    ["Remove", "page", page] => {
+      expect binder.has(page)
+      Instruction { page, put_in: none }
+    }
+    [verb, "page", page, "enclosed", "from", "release", release, ..] => {
+      found = Instruction { page: page.trim_suffix(","), put_in: release.to_int() }
+      expect verb == if binder.has(found.page) { "Replace" } else { "Add" }
+      expect line.ends_with("(sent again, no charge)") == @was_shipped(found)
+      found
+    }
+    else => panic("the firm can't follow {line}")
+  })
+
+  enclosed = instructions.count(instruction => instruction.put_in is not none)
+  expect top.ends_with("Current through release {@latest_release}. Pages enclosed: {enclosed}.")
+  instructions
+}
+
+fn Model.was_shipped(self, instruction: Instruction) -> Bool {
+  @parcels.any(parcel => parcel.instructions.has(instruction))
+}
+
 fn Model.release(edit self, volume: Int, fates: [Fate; 3]) {
   number = @latest_release + 1
   var changes = ""
@@ -73,12 +101,16 @@ fn Model.release(edit self, volume: Int, fates: [Fate; 3]) {
 }
 
 fn Model.ship(edit self, order: Binder) {
-  reply = order.ship("T{@parcels.size}")
+  packed = order.packet()
+  reply = order.ship_packed("T{@parcels.size}", packed.text_at("code"))
   expect reply.status() == if @binder() == @volume { 409 } else { 201 }
   if reply.status() != 201 { return }
 
   id = reply.int_at("id")
-  @parcels.push(Parcel { id, instructions: instructions_in(admin().get("/shipments/{id}")) })
+  instructions = @read_sheet(id)
+  expect instructions == instructions_in(packed)
+  expect instructions == instructions_in(admin().get("/shipments/{id}"))
+  @parcels.push(Parcel { id, instructions })
   expect @binder() == @volume
   for page, release in @volume {
     if @twin.get(page) != release { @twins_bill += release * 10 }
