@@ -1,34 +1,81 @@
-// Runs generated histories on the server, and on a model of a firm with a real binder. The model is
-// written from SPEC.md, and calls none of the server's code.
+// Runs generated histories on the server, and on a model of firms with real binders. The model is
+// written from SPEC.md and NOTES.md, and calls none of the server's code.
 import keys
+import random
 import server/scenarios { Reply }
-import ./scenes { Binder, admin, enter_release, test_keys, with_server }
+import ./scenes { Account, admin, enter_release, test_keys, with_server }
 
 with scenarios
 with Keys, keys.KeyChecks = test_keys()
 
-type Leaf = a | b | c  // With only three, releases and parcels often overlap.
+// These are in filing order, which isn't their order as text. SQL mustn't take the last two for
+// nulls, or for each other.
+const labels: List<Text> = ["2-9", "2-10", "2-10.1", "10", "NULL", "null"]
+
 type Fate = untouched | printed | dropped
 type Nth = Int where 0 <= it <= 2
-type Event = release([Fate; 3]) | ship | lose(Nth) | invoice
-type Events = List<Event> where it.size <= 14
+
+// Each happens to one firm and one volume.
+type Event =
+  | release(List<Fate>)  // of the first few labels
+  | order(Nth)           // with a binder that's this many releases behind
+  | withdraw
+  | pause_or_resume
+  | pack
+  | ship_what_was_packed
+  | ship
+  | lose(Nth)  // counting back from the last parcel
+  | invoice
 
 type Pages = Map<Text, Int>  // the release that printed each page
 
 data Instruction { page: Text, put_in: Int? }
 data Parcel { id: Int, instructions: List<Instruction>, is_lost: Bool = false }
+data Packed { code: Text, number: Int, steps: Text }
 
-data Model {
-  volume: Pages = Map(),
-  latest_release: Int = 0,
-  at_start: Pages = Map(),
+data Volume { id: Int, after_release: List<Pages> = [Map()] }
+data Firm { name: Text, account: Account, twins_bill: Int = 0, invoiced: Int = 0 }
+
+data Order {
+  server: scenes.Binder,
+  at_start: Pages,
   parcels: List<Parcel> = [],
+  is_paused: Bool = false,
+  packed: Packed? = none,
 
-  // A twin of the firm, who is shipped to on the same days and never loses a parcel.
-  twin: Pages = Map(),
-  twins_bill: Int = 0,
-  invoiced: Int = 0,
+  // The binder of the firm's twin, who is shipped to on the same days and never loses a parcel.
+  twin: Pages,
 }
+
+// An order's key is the positions of its firm and its volume.
+data Model { firms: List<Firm>, volumes: List<Volume>, orders: Map<(Int, Int), Order> = Map() }
+
+// ## Volumes
+
+fn Volume.latest(self) -> Int { @after_release.size - 1 }
+fn Volume.pages(self) -> Pages { @after_release[@latest()] }
+
+fn Volume.release(edit self, fates: [Fate]) {
+  number = @latest() + 1
+  var pages = @pages(), changes = ""
+  for at, fate in fates.first_items(labels.size) {
+    page = labels[at]
+    if fate is :printed {
+      changes += if pages.has(page) { " ~{page}" } else { " +{page}" }
+      pages[page] = number
+    } else if fate is :dropped and pages.has(page) {
+      changes += " -{page}"
+      _ = pages.swap_remove(page)
+    }
+  }
+
+  if changes.is_empty() { return }
+  expect enter_release(@id, number, changes).status() == 201
+  expect scenes.current_pages(@id) == labels.filter_map(page => "{page}@{try pages.get(page)}")
+  @after_release.push(pages)
+}
+
+// ## Binders
 
 fn follow(edit binder: Pages, instructions: [Instruction]) {
   for instruction in instructions {
@@ -37,13 +84,31 @@ fn follow(edit binder: Pages, instructions: [Instruction]) {
   }
 }
 
-fn Model.binder(self) -> Pages {
+fn Order.binder(self) -> Pages {
   var binder = copy @at_start
   for parcel in @parcels {
     if not parcel.is_lost { follow(edit binder, parcel.instructions) }
   }
 
   binder
+}
+
+fn Order.was_shipped(self, instruction: Instruction) -> Bool {
+  @parcels.any(parcel => parcel.instructions.has(instruction))
+}
+
+// What someone would do who compared the binder with the volume, page by page.
+fn Order.needs(self, volume: Volume) -> List<Instruction> {
+  (binder, current) = (@binder(), volume.pages())
+  labels
+    .filter(page => binder.get(page) != current.get(page))
+    .map(page => Instruction { page, put_in: current.get(page) })
+}
+
+fn Order.twins_charge(self, volume: Volume) -> Int {
+  volume.pages()
+    .map((page, release) => if @twin.get(page) == release { 0 } else { release * 10 })
+    .sum()
 }
 
 fn instructions_in(reply: Reply) -> List<Instruction> {
@@ -54,8 +119,8 @@ fn instructions_in(reply: Reply) -> List<Instruction> {
 }
 
 // Reads a parcel's sheet as the firm does, with the binder open, and checks each word against that.
-fn Model.read_sheet(self, id: Int) -> List<Instruction> {
-  sheet = admin().get("/shipments/{id}/sheet").body
+fn Order.read_sheet(self, id: Int, volume: Volume) -> List<Instruction> {
+  sheet = @server.firm.client.get("/shipments/{id}/sheet").body
   [top, _advice, body] = sheet.split_text("\n\n").list() else panic("a sheet has three parts")
   binder = @binder()
   instructions = body.lines().map(line => match line.words().list() {
@@ -73,102 +138,156 @@ fn Model.read_sheet(self, id: Int) -> List<Instruction> {
   })
 
   enclosed = instructions.count(instruction => instruction.put_in is not none)
-  expect top.ends_with("Current through release {@latest_release}. Pages enclosed: {enclosed}.")
+  expect top.contains("order {@server.order}, packet {@parcels.size + 1}\n")
+  expect top.ends_with("Current through release {volume.latest()}. Pages enclosed: {enclosed}.")
   instructions
 }
 
-fn Model.was_shipped(self, instruction: Instruction) -> Bool {
-  @parcels.any(parcel => parcel.instructions.has(instruction))
+// ## Shipping
+
+fn Order.pack(self) -> Packed {
+  reply = @server.packet()
+  Packed {
+    code: reply.text_at("code"),
+    number: reply.int_at("number"),
+    steps: reply.json_at("steps"),
+  }
 }
 
-fn Model.release(edit self, volume: Int, fates: [Fate; 3]) {
-  number = @latest_release + 1
-  var changes = ""
-  for at, leaf in Leaf.all {
-    is_there = @volume.has(leaf.name)
-    if fates[at] is :printed {
-      changes += if is_there { " ~{leaf.name}" } else { " +{leaf.name}" }
-      @volume[leaf.name] = number
-    } else if fates[at] is :dropped and is_there {
-      changes += " -{leaf.name}"
-      _ = @volume.swap_remove(leaf.name)
+fn Order.refusal(self, packed: Packed, volume: Volume) -> Str? {
+  if @is_paused { return "order_paused" }
+  if @needs(volume).is_empty() { return "nothing_owed" }
+  owed = @pack()
+  if (packed.number, packed.steps) != (owed.number, owed.steps) { "stale_packet" } else { none }
+}
+
+fn Order.ship(edit self, packed: Packed, volume: Volume, edit firm: Firm) {
+  refusal = @refusal(packed, volume)
+  reply = @server.ship_packed("T{@server.order}-{@parcels.size}", packed.code)
+  if refusal is some(code) {
+    expect reply.status() == 409 and reply.text_at("code") == code
+    return
+  }
+
+  expect reply.status() == 201 and reply.int_at("cents") == @twins_charge(volume)
+  id = reply.int_at("id")
+  recorded = admin().get("/shipments/{id}")
+  instructions = @read_sheet(id, volume)
+  expect recorded.json_at("steps") == packed.steps and instructions == instructions_in(recorded)
+
+  @parcels.push(Parcel { id, instructions })
+  expect @binder() == volume.pages()
+  firm.twins_bill += @twins_charge(volume)
+  @twin = volume.pages()
+}
+
+// ## Events
+
+fn Model.new(firm_names: [Str], volume_count: Int) -> Model {
+  Model {
+    firms: firm_names.map(name => Firm { name, account: scenes.add_account(name) }),
+    volumes: List.filled_by(volume_count, _ => Volume { id: scenes.add_volume("Tax") }),
+  }
+}
+
+fn Model.act(edit self, firm_at: Int, volume_at: Int, event: Event) {
+  key = (firm_at, volume_at)
+  edit firm = @firms[firm_at]
+  edit volume = @volumes[volume_at]
+  client = firm.account.client
+  match event {
+    :release(fates) => volume.release(fates)
+    :order(behind) => {
+      start = max(volume.latest() - behind, 0)
+      reply = scenes.order_as(client, firm.account.id, volume.id, start)
+      expect reply.status() == if @orders.has(key) { 409 } else { 201 }
+      if reply.status() != 201 { return }
+      server = scenes.Binder { firm: firm.account, volume: volume.id, order: reply.int_at("id") }
+      at_start = volume.after_release[start]
+      @orders[key] = Order { server, at_start, twin: at_start }
+    }
+    :withdraw => if @orders.get(key) is some(order) {
+      is_unused = order.parcels.is_empty()
+      expect client.delete("/orders/{order.server.order}").status()
+        == if is_unused { 204 } else { 409 }
+      if is_unused { _ = @orders.swap_remove(key) }
+    }
+    :pause_or_resume => if edit @orders.get(key) is some(order) {
+      body = "\{\"is_active\":{order.is_paused}}"
+      expect client.patch("/orders/{order.server.order}", body).status() == 200
+      order.is_paused = not order.is_paused
+    }
+    :pack => if edit @orders.get(key) is some(order) { order.packed = order.pack() }
+    :ship_what_was_packed => if edit @orders.get(key) is some(order) {
+      order.ship(copy (order.packed else return), volume, edit firm)
+    }
+    :ship => if edit @orders.get(key) is some(order) { order.ship(order.pack(), volume, edit firm) }
+    :lose(back) => if edit @orders.get(key) is some(order) {
+      edit parcel = order.parcels.get(order.parcels.size - 1 - back) else return
+      expect scenes.lose(parcel.id).status() == 200
+      parcel.is_lost = true
+    }
+    :invoice => {
+      reply = admin().post("/invoices", "\{\"subscriber_id\":{firm.account.id}}")
+      expect reply.status() == if firm.invoiced == firm.twins_bill { 409 } else { 201 }
+      if reply.status() == 201 { firm.invoiced += reply.int_at("cents") }
+      expect firm.invoiced == firm.twins_bill
     }
   }
-
-  if changes.is_empty() { return }
-  expect enter_release(volume, number, changes).status() == 201
-  @latest_release = number
 }
 
-fn Model.ship(edit self, order: Binder) {
-  packed = order.packet()
-  reply = order.ship_packed("T{@parcels.size}", packed.text_at("code"))
-  expect reply.status() == if @binder() == @volume { 409 } else { 201 }
-  if reply.status() != 201 { return }
+// Every order is compared, since an event mustn't touch another firm's or another volume's.
+fn Model.compare(self) {
+  var owed = List<Text>()
+  for key in @orders.keys().sorted() {
+    (order, volume) = (@orders[key], @volumes[key.1])
+    needs = order.needs(volume)
+    expect instructions_in(order.server.packet()) == needs
 
-  id = reply.int_at("id")
-  instructions = @read_sheet(id)
-  expect instructions == instructions_in(packed)
-  expect instructions == instructions_in(admin().get("/shipments/{id}"))
-  @parcels.push(Parcel { id, instructions })
-  expect @binder() == @volume
-  for page, release in @volume {
-    if @twin.get(page) != release { @twins_bill += release * 10 }
+    removals = needs.count(need => need.put_in is none)
+    resent = needs.count(need => need.put_in is not none and order.was_shipped(need))
+    new = needs.size - removals - resent
+    owed.push("{order.server.order} {new} {resent} {removals} {order.twins_charge(volume)}")
   }
 
-  @twin = @volume
+  expect scenes.owed_in(admin().get("/owed")) == owed
+  unbilled = @firms.filter(firm => firm.twins_bill > firm.invoiced)
+  expect scenes.billable(admin())
+    == unbilled.map(firm => "{firm.name} {firm.twins_bill - firm.invoiced}")
 }
 
-fn Model.compare(self, order: Binder) {
-  owed = instructions_in(order.packet())
-  var binder = @binder()
-  expect owed.size == Leaf.all.count(leaf => binder.get(leaf.name) != @volume.get(leaf.name))
-  follow(edit binder, owed)
-  expect binder == @volume
+// ## One firm and one volume
 
-  unbilled = @twins_bill - @invoiced
-  expect scenes.billable(admin()).join("") == if unbilled == 0 { "" } else { "Ames {unbilled}" }
-}
+// With only three pages and these events, releases and parcels often overlap.
+type BusyEvent = release([Fate; 3]) | ship | lose(Nth) | invoice
+type BusyEvents = List<BusyEvent> where it.size <= 14
 
-// The firm orders after the second release, with a binder that's at `start`.
-fn play(start: Nth, events: [Event]) {
+// The firm orders after the second release.
+fn play(behind: Nth, events: [BusyEvent]) {
   with_server(() => {
-    (firm, volume) = (scenes.add_account("Ames"), scenes.add_volume("Tax"))
-    var model = Model {}
-    model.release(volume, [:printed, :printed, :untouched])
-    if start == 1 { model.at_start = model.volume }
-    model.release(volume, [:printed, :dropped, :printed])
-    if start == 2 { model.at_start = model.volume }
-    model.twin = model.at_start
-    id = scenes.order_as(firm.client, firm.id, volume, start).int_at("id")
-    order = Binder { firm, volume, order: id }
-
+    var model = Model.new(["Ames"], 1)
+    model.act(0, 0, :release([:printed, :printed, :untouched]))
+    model.act(0, 0, :release([:printed, :dropped, :printed]))
+    model.act(0, 0, :order(behind))
     for event in events {
-      match event {
-        :release(fates) => model.release(volume, fates)
-        :ship => model.ship(order)
-        :lose(back) => if edit model.parcels.get(model.parcels.size - 1 - back) is some(parcel) {
-          expect scenes.lose(parcel.id).status() == 200
-          parcel.is_lost = true
-        }
-        :invoice => {
-          reply = order.invoice()
-          if reply.status() == 201 { model.invoiced += reply.int_at("cents") }
-          expect model.invoiced == model.twins_bill
-        }
-      }
+      model.act(0, 0, match event {
+        :release(fates) => :release(copy fates[..])
+        :ship => :ship
+        :lose(back) => :lose(back)
+        :invoice => :invoice
+      })
 
-      model.compare(order)
+      model.compare()
     }
   })
 }
 
 test "a firm ends up with the current pages, and pays as if no parcel was lost" (
-  start: Nth,
-  events: Events,
+  behind: Nth,
+  events: BusyEvents,
 ) {
   set_time_limit(5m)
-  play(start, events)
+  play(behind, events)
 }
 
 test "so it does when old parcels are found to be lost, one after another" {
@@ -190,4 +309,46 @@ test "so it does when old parcels are found to be lost, one after another" {
     :ship,
     :invoice,
   ])
+}
+
+// ## Several firms and volumes
+
+// Most pages are untouched by a release, so most are left out of the history that a packet reads.
+fn draw_event(edit rng: random.Rng) -> Event {
+  match rng.below(20) {
+    0..=3 => :release(labels.map(_ => match rng.below(8) {
+      0 | 1 => Fate.printed
+      2 => :dropped
+      else => :untouched
+    }))
+    4..=8 => :ship
+    9..=11 => :lose(rng.below(3))
+    12 => :order(rng.below(3))
+    13 => :withdraw
+    14 => :pause_or_resume
+    15 | 16 => :pack
+    17 | 18 => :ship_what_was_packed
+    else => :invoice
+  }
+}
+
+// Each history is long, so there are few. The type bounds how many are tried.
+type Seed = Int where 0 <= it < 16
+
+test "so do two firms with two volumes each, who also pause, withdraw and order again" (
+  seed: Seed,
+) {
+  set_time_limit(5m)
+  with_server(() => {
+    var rng = random.new(u64(seed)), model = Model.new(["Ames", "Boyd"], 2)
+    for volume in 0..2 {
+      model.act(0, volume, :release([:printed, :printed, :untouched, :printed, :printed]))
+      for firm in 0..2 { model.act(firm, volume, :order(rng.below(2))) }
+    }
+
+    for _ in 0..100 {
+      model.act(rng.below(2), rng.below(2), draw_event(edit rng))
+      model.compare()
+    }
+  })
 }

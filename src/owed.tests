@@ -1,15 +1,9 @@
 import keys
-import server/scenarios { Reply }
-import ./scenes { add_account, admin, enter_release, first_order, test_keys, with_server }
+import server/scenarios
+import ./scenes { add_account, admin, enter_release, first_order, owed_in, test_keys, with_server }
 
 with scenarios
 with Keys, keys.KeyChecks = test_keys()
-
-// Each line's order, new pages, resent pages, removals and cents.
-fn lines_in(reply: Reply) -> List<Text> {
-  fields = ["order.id", "new_pages", "resent_pages", "removals", "cents"]
-  scenes.items_at(reply, "items", at => fields.map(name => reply.json_at("{at}.{name}")).join(" "))
-}
 
 test "staff see what every subscriber is owed, and a firm only its own" {
   with_server(() => {
@@ -20,11 +14,11 @@ test "staff see what every subscriber is owed, and a firm only its own" {
     _ = admin().patch("/orders/{tax.order}", `{"is_active":false}`)
 
     warehouse = add_account("Wes", "warehouse").client
-    expect lines_in(warehouse.get("/owed")) == ["1 3 2 1 90", "2 0 0 0 0"]
-    expect lines_in(other.firm.client.get("/owed")) == ["2 0 0 0 0"]
-    expect lines_in(other.firm.client.get("/owed?subscriber_id={tax.firm.id}")).is_empty()
+    expect owed_in(warehouse.get("/owed")) == ["1 3 2 1 90", "2 0 0 0 0"]
+    expect owed_in(other.firm.client.get("/owed")) == ["2 0 0 0 0"]
+    expect owed_in(other.firm.client.get("/owed?subscriber_id={tax.firm.id}")).is_empty()
 
     next = warehouse.get("/owed?limit=1").text_at("next")
-    expect lines_in(warehouse.get("/owed?after={next}")) == ["2 0 0 0 0"]
+    expect owed_in(warehouse.get("/owed?after={next}")) == ["2 0 0 0 0"]
   })
 }

@@ -112,3 +112,9 @@ pub fn billable(by: TestClient) -> List<Text> {
   reply = by.get("/billable")
   items_at(reply, "items", at => "{reply.text_at("{at}.name")} {reply.int_at("{at}.cents")}")
 }
+
+// Each line's order, new pages, resent pages, removals and cents.
+pub fn owed_in(reply: Reply) -> List<Text> {
+  fields = ["order.id", "new_pages", "resent_pages", "removals", "cents"]
+  items_at(reply, "items", at => fields.map(name => reply.json_at("{at}.{name}")).join(" "))
+}
