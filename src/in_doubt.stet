@@ -2,7 +2,7 @@
 //
 // The routes give `History.steps` only a part of a binder's history, which packets.stet picks out
 // in SQL. A Ledger is the whole of it, with a method for each write that the database allows. The
-// server never makes one. It's here for the proofs.
+// server never makes one. It's here for the proofs, and packets.tests compares one with the SQL.
 import ./catch_up { History, Sent, Step, after_following, filed }
 import ./pages { Change, Edit, Label, PagePrice, edition, newest_change }
 

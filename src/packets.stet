@@ -29,6 +29,7 @@ pub data Packet is Json {
 
 // The order's last packet left its binder current, and it began so. A page can only have gone out
 // of date since then if a later release changed it, or if it was in a parcel that's lost.
+// in_doubt.stet proves that, so a change to these queries needs the same change there.
 fn pages_in_doubt(edit tx: Tx, user: User, order: Order) -> List<Label> {
   shipped_through = tx.one<Int>("""
     select through_release from {user.shipments()} where order_id = {order.id}

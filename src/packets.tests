@@ -1,5 +1,9 @@
 import keys
+import server/db { Db }
 import server/scenarios
+import server/test_db
+import ./in_doubt { Ledger }
+import ./pages { Action, Edit }
 import ./scenes { add_account, enter_release, test_keys, with_server }
 
 with scenarios
@@ -30,4 +34,102 @@ test "an empty binder gets the whole volume, and nothing of another" {
     expect scenes.steps_in(boyd.client.get("/orders/{order}/packet"))
       == ["1: 0>1, 10", "7: 0>2, 20"]
   })
+}
+
+// ## The SQL beside the ledger that the proofs are about
+
+type Leaf = a | b | c | d
+type Nth = Int where 0 <= it <= 2
+type Write = release([Action?; 4]) | ship | lose(Nth)
+type Writes = List<Write> where 4 <= it.size <= 12
+
+// It held the ledger's steps at the positions `from..to`.
+data Parcel { id: Int, from: Int, to: Int }
+
+fn history_in_sql(order_id: Int) -> History {
+  user = access.office_user()
+  with db.Pool = db.new_pool(), Db = test_db.of_scene() {
+    db.snapshot(
+      tx => history_of(edit tx, user, error.found(tx.find<Order>(user.orders(), order_id)))
+    )
+  }
+}
+
+// The proofs allow any order, as long as each page's shipments keep theirs. The sort is stable.
+fn by_page(history: History) -> History {
+  History {
+    changes: history.changes.sorted_by(change => (change.page[..], change.release)),
+    start_release: history.start_release,
+    sent: history.sent.sorted_by(step => step.page[..]),
+  }
+}
+
+// Enters a release on the server and in the ledger. A page that's missing is added, whatever was
+// drawn for it, and one that's there is replaced or removed.
+fn release_in_both(edit ledger: Ledger, volume: Int, drawn: [Action?; 4]) {
+  current = scenes.current_pages(volume)
+  var edits = List<Edit>(), changes = ""
+  for at, leaf in Leaf.all {
+    asked = drawn[at] else continue
+    is_there = current.any(page => page.starts_with(leaf.name))
+    action: Action = if not is_there { :add } else if asked is :remove { :remove } else { :replace }
+    edits.push(Edit { page: leaf.name, action })
+    changes += " {match action { :add => "+"; :replace => "~"; :remove => "-" }}{leaf.name}"
+  }
+
+  if edits.is_empty() { return }
+  number = scenes.admin().get("/volumes/{volume}/pages").int_at("latest_release") + 1
+  expect enter_release(volume, number, changes).status() == 201
+  expect ledger.add_release(edits, number * 10)
+}
+
+fn check_against_ledger(start: Nth, writes: [Write]) {
+  with_server(() => {
+    var ledger = Ledger.new(), parcels = List<Parcel>()
+    (firm, volume) = (add_account("Ames"), scenes.add_volume("Tax"))
+    release_in_both(edit ledger, volume, [:add, :add, :add, none])
+    release_in_both(edit ledger, volume, [:replace, :remove, none, none])
+    ledger.place_order(start)
+    order = scenes.order_as(firm.client, firm.id, volume, start).int_at("id")
+    tax = scenes.Binder { firm, volume, order }
+
+    for write in writes {
+      match write {
+        :release(drawn) => release_in_both(edit ledger, volume, drawn)
+        :ship => {
+          steps = ledger.ship()
+          expect tax.packet().json_at("steps") == json.encode(steps)
+          if steps.is_empty() { continue }
+          (id, from) = (tax.ship("T{parcels.size}").int_at("id"), parcels.last()?.to else 0)
+          parcels.push(Parcel { id, from, to: from + steps.size })
+        }
+        :lose(back) => if parcels.get(parcels.size - 1 - back) is some(parcel) {
+          expect scenes.lose(parcel.id).status() == 200
+          for at in parcel.from..parcel.to { ledger.lose_step(at) }
+        }
+      }
+
+      expect by_page(history_in_sql(order)) == by_page(ledger.part_in_doubt())
+    }
+  })
+}
+
+test "SQL reads just the history that the proofs take it to read" (start: Nth, writes: Writes) {
+  set_time_limit(5m)
+  check_against_ledger(start, writes)
+}
+
+test "so it does when a page was in three parcels, and the second is lost" {
+  reprint = Write.release([:replace, none, none, none])
+  check_against_ledger(each(0, 1, 2), [
+    :ship,
+    reprint,
+    :ship,
+    reprint,
+    :ship,
+    reprint,
+    :ship,
+    :lose(1),
+    :ship,
+  ])
 }
