@@ -57,3 +57,17 @@ test "when two clerks bill a firm at once, there's one invoice" {
     expect admin().get("/invoices").int_at("items.size") == 1
   })
 }
+
+test "/billable comes in pages, and the office's `next` shows a firm no other's charges" {
+  with_server(() => {
+    orders = ["Ames", "Boyd", "Cole"].map(name => first_order(name))
+    for order in orders {
+      _ = (enter_release(order.volume, 2, "~1"), order.ship("T{order.order}"))
+    }
+
+    query = "?after={admin().get("/billable?limit=1").text_at("next")}"
+    expect scenes.billable(admin(), query) == ["Boyd 20", "Cole 20"]
+    expect scenes.billable(orders[0].firm.client, query).is_empty()
+    expect scenes.billable(orders[1].firm.client, query) == ["Boyd 20"]
+  })
+}

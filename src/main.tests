@@ -31,6 +31,38 @@ fn set_up_firm(name: Str) -> Customer {
       ([tax.firm.client], "select * from shipment"),
       ([tax.firm.client], "select * from invoice"),
       ([tax.firm.client], "select * from page_change"),
+      ([tax.firm.client], "select * from release"),
+      ([tax.firm.client], "select * from shipped_step"),
+      ([tax.firm.client], "select id, name, role, token_hash::text from account"),
+    ],
+  }
+}
+
+// A firm that's nobody's customer has a charge, so that the office's /billable has a second page.
+fn with_bystander(scene: fn()) {
+  with_server(() => {
+    other = first_order("Bystander")
+    _ = (enter_release(other.volume, 2, "~1"), other.ship("bystander-1"))
+    scene()
+  })
+}
+
+// Adds what only the access test needs, since the request search replays its set-up often.
+fn set_up_firm_and_staff(name: Str) -> Customer {
+  editor = add_account("{name}'s editor", "editor").client
+  packer = add_account("{name}'s packer", "warehouse").client
+  firm = set_up_firm(name)
+
+  // A firm's own list has one line, and so no `next`. It can still pass one from the office's.
+  after = admin().get("/billable?limit=1").text_at("next")
+  expect firm.people[0].get("/billable?after={after}").int_at("items.size") == 1
+
+  Customer {
+    ..firm,
+    staff: [admin(), editor, packer],
+    refused: [
+      (editor, "POST PUT PATCH DELETE /* except /volumes/*"),
+      (packer, "POST PUT PATCH DELETE /* except /shipments/*"),
     ],
   }
 }
@@ -39,8 +71,8 @@ fn set_up_firm(name: Str) -> Customer {
 test "each route keeps firms apart" {
   set_time_limit(5m)
   access_test.run(
-    with_server,
-    set_up_firm,
+    with_bystander,
+    set_up_firm_and_staff,
     [
       :shared("GET /volumes/*"),  // The catalog is the same for everyone.
       :shared_input("POST /orders", "volume_id"),

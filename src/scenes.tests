@@ -108,8 +108,8 @@ pub fn Binder.invoice(self, by: TestClient? = none) -> Reply {
 }
 
 // Each is written as "name cents".
-pub fn billable(by: TestClient) -> List<Text> {
-  reply = by.get("/billable")
+pub fn billable(by: TestClient, query: Str = "") -> List<Text> {
+  reply = by.get("/billable{query}")
   items_at(reply, "items", at => "{reply.text_at("{at}.name")} {reply.int_at("{at}.cents")}")
 }
 

@@ -1,6 +1,7 @@
 import keys
 import tasks
 import server/scenarios
+import server/test_db
 import ./scenes { add_account, admin, enter_release, test_keys, with_server }
 
 with scenarios
@@ -49,6 +50,39 @@ test "only editors and the office enter volumes and releases" {
       client = add_account(role, role).client
       expect client.post("/volumes", `{"title":"Torts"}`).status() == status
       expect enter_release(volume, 1, "+1", client).status() == status
+    }
+  })
+}
+
+fn rows_about_releases() -> List<List<Text?>> {
+  test_db.rows("select * from volume")
+    + test_db.rows("select * from release")
+    + test_db.rows("select * from page_change order by release, page")
+}
+
+fn rows_about_firms() -> List<List<Text?>> {
+  test_db.rows("select * from standing_order")
+    + test_db.rows("select * from shipment")
+    + test_db.rows("select * from shipped_step")
+    + test_db.rows("select * from invoice")
+}
+
+// The access test can't try its `never_changes` here, since a release can only be entered once.
+test "a release from a firm or a packer changes nothing, and an editor's no firm's records" {
+  with_server(() => {
+    tax = scenes.first_order()
+    _ = (enter_release(tax.volume, 2, "~1"), tax.ship("T1"), tax.invoice())
+    (releases, firms) = (rows_about_releases(), rows_about_firms())
+    for (client, status) in [
+      (copy tax.firm.client, 403),
+      (add_account("Boyd").client, 403),
+      (add_account("Wes", "warehouse").client, 403),
+      (scenarios.anonymous(), 401),
+      (add_account("Ed", "editor").client, 201),
+    ] {
+      expect enter_release(tax.volume, 3, "~1 -2 +4", client).status() == status
+      expect (rows_about_releases() == releases) == (status != 201)
+      expect rows_about_firms() == firms
     }
   })
 }
