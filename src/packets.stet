@@ -73,6 +73,19 @@ fn code_for(order_id: Int, number: Int, steps: [Step]) -> Text {
 }
 
 pub fn next_for(edit tx: Tx, user: User, order: Order) -> Packet {
+  // The packet has just the steps for the history that was read, and its totals are theirs.
+  claim if succeeds {
+    any history_of(_, _, asked) returned history {
+      asked == order and result.steps == history.steps()
+    }
+  }
+
+  claim if succeeds {
+    result.order_id == order.id
+      and result.page_count == result.steps.count(step => step.put_in is not none)
+      and result.cents == result.steps.sum(step => step.cents)
+  }
+
   steps = history_of(edit tx, user, order).steps()
   number = row.required(
     tx.one<Int>(

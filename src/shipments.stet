@@ -3,7 +3,7 @@
 import error
 import json { Json }
 import sql { Row }
-import server/db { Page, Tx }
+import server/db { Db, Page, Tx }
 import server/http { Created }
 import server/owned
 import server/row_ids { Id }
@@ -11,7 +11,7 @@ import server/verbs { Verbs }
 import ./access { Shipments, User, Warehouse }
 import ./catch_up { Step }
 import ./orders { Order }
-import ./packets
+import ./packets { Packet }
 import ./pages
 
 pub fn add_routes(edit router: http.Router<Text>) {
@@ -66,6 +66,22 @@ fn matching_order(edit tx: Tx, user: User, new: NewShipment) -> Order {
 }
 
 fn record_shipment(warehouse: Warehouse, edit tx: Tx, new: NewShipment) -> Created<Shipment> {
+  // What's saved is the packet that the order is owed now, and it has the code that was quoted.
+  claim before save_parcel(_, _, saved, tracking) {
+    tracking == new.tracking
+      and saved.code == new.packet_code
+      and not saved.steps.is_empty()
+      and last matching_order(_, _, _) returned matched
+      and matched.is_active
+      and saved.order_id == matched.id
+      and last packets.next_for(_, _, asked) returned owed
+      and asked == matched
+      and saved == owed
+  }
+
+  claim if succeeds { save_parcel.calls.size == 1 and save_parcel returned _ }
+  claim never uses Db.write except [save_parcel]
+
   order = matching_order(edit tx, warehouse.user, new)
   packet = packets.next_for(edit tx, warehouse.user, order)
   if packet.steps.is_empty() {
@@ -79,19 +95,27 @@ fn record_shipment(warehouse: Warehouse, edit tx: Tx, new: NewShipment) -> Creat
     )
   }
 
+  Created(save_parcel(edit tx, warehouse, packet, new.tracking))
+}
+
+fn save_parcel(edit tx: Tx, warehouse: Warehouse, packet: Packet, tracking: Str) -> Shipment {
   shipment = tx.execute_one<Shipment>("""
     insert into {warehouse.shipments()}
       (order_id, number, tracking, through_release, page_count, cents)
-    values ({order.id}, {packet.number}, {new.tracking}, {packet.through_release},
+    values ({packet.order_id}, {packet.number}, {tracking}, {packet.through_release},
       {packet.page_count}, {packet.cents})
     on conflict (tracking) do nothing returning *
     """)
     else fail error.conflict("another parcel has that tracking number", code: "tracking_used")
 
-  rows =
-    packet.steps.map(step => StepRow { order_id: order.id, shipment_number: packet.number, step })
+  rows = packet.steps.map(step => StepRow {
+    order_id: packet.order_id,
+    shipment_number: packet.number,
+    step,
+  })
+
   _ = tx.insert_all(warehouse.shipped_steps(), rows)
-  Created(shipment)
+  shipment
 }
 
 data Filter is http.Query {
