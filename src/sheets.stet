@@ -35,7 +35,6 @@ proof fn number_reads_back(number: Int, rest: [u8]) {
   claim parsed_int((signed_decimal(number) + rest).cut(' ').0) == number
 
   int_reads_back(number, 0)
-  cut_join(signed_decimal(number), ' ', if rest.is_empty() { rest } else { rest[1..] })
 }
 
 // ## The sheet
@@ -91,16 +90,7 @@ fn sheet_for(top: Str, steps: [Step]) -> Text {
   claim every at, step in steps { reads_as(result.bytes.parts('\n')[first + at], step) }
 
   var sheet = copy top
-  for at, step in steps {
-    invariant sheet.starts_with(top) and sheet.bytes.parts('\n').size == first + at
-    invariant every done in 0..at { reads_as(sheet.bytes.parts('\n')[first + done], steps[done]) }
-
-    line = instruction(step)
-    proof parts_join(sheet.bytes, '\n', line.bytes)
-    sheet.add("\n{line}")
-  }
-
-  proof parts_join(sheet.bytes, '\n', [])
+  for step in steps { sheet.add("\n{instruction(step)}") }
   sheet.add("\n")
   sheet
 }
