@@ -10,6 +10,11 @@
   that skips a page because it was replaced doesn't pay for it.
 - **Does a paused order get its lost pages?** Not until it's resumed, since a packet has to bring the
   whole binder up to date. They stay owed and free, but the rest of that packet is charged.
+- **May a firm know how busy the publisher is?** Orders, shipments and invoices are numbered across
+  all firms, so the gaps in a firm's own ids count the others'. They don't say whose, or for what.
+- **What if a parcel is recorded as lost by mistake, after the firm has filed it?** The loss stands,
+  and its current pages are sent again free. But if it added a page that's removed before then, no
+  packet tells the firm to take that page out, since the service takes it that it never arrived.
 
 ## Rules that must always hold
 1. Following a packet's instructions leaves exactly the current pages in my binder.

@@ -68,8 +68,11 @@ A refusal has an `error`, and often a `code`. A write that's repeated with the s
 `GET /healthz` needs no token.
 
 ## What's proved, and what isn't
-**Proved,** for any history of releases and parcels that the calculation is given
-(src/catch_up.stet and src/pages.stet):
+### Proved
+A proof can't see what a SQL statement does, so each of these stops where a row is read or saved.
+
+For any history of releases and parcels that the calculation is given (src/catch_up.stet and
+src/pages.stet):
 - Following a packet's steps leaves exactly the current pages in the binder, taking it that the firm
   filed every parcel that isn't recorded as lost. No step is needless, and no page is listed twice.
 - A packet never includes a page that has since been replaced or removed.
@@ -78,13 +81,51 @@ A refusal has an `error`, and often a `code`. A write that's repeated with the s
 - A release's changes pass their check exactly when they add only missing pages, replace or remove
   only pages that are there, and name no page twice.
 
-**Only tested:** finding that history in SQL, which leaves out the pages that can't be out of date;
-saving a packet and totaling it; matching a shipment to its order and to what was packed; the
-sheet's words and the order of its pages; what's shown as owed and billable; and who may do what.
-The tests compare generated histories with a model of a real binder, try each route as the wrong
-firm, and inject races, crashes and lost replies. test/real_size.py runs the built program on
-releases of 10,000 pages and on a volume with 200,000 changes.
+The routes give the calculation only the pages *in doubt*: those that a release has changed since
+the order's last shipment, or its start, and those that were in a lost parcel. For any sequence of
+releases, shipments and losses, in a model of the saved history (src/in_doubt.stet):
+- Every other page is already current in the binder, and leaving those out changes no step.
+- A packet charges for just the current pages that were printed since that shipment or start,
+  whichever parcels were lost.
 
-**Checked by the database at each write:** a firm is charged for an edition of a page at most once,
-a shipment's charge never changes or moves to another invoice, and an invoice is the sum of that
-firm's shipments on it.
+That the SQL reads just those pages' history, and saves what the model does, is only tested.
+
+On the way out (src/packets.stet, src/shipments.stet and src/sheets.stet):
+- A packet has the calculation's steps, and its page count and charge are their totals.
+- A shipment is saved only if the order that was found is active, is owed something, and its packet
+  has the code that the warehouse quoted. It's that packet that's passed on to be saved. Finding the
+  order, saving the rows, and that a changed packet gets another code are only tested.
+- Below its heading, a sheet has a line for each step that it's given, and no other. The line names
+  the step's page, and either the release to put in or that the page is to be removed. The heading,
+  "Add" or "Replace", the note on a free page and the order of the lines are only tested.
+
+### Checked by the database at each write
+These hold for any program's statements, unless it turns off or drops the triggers
+(src/database.stet).
+- A release, its price and its changes are never altered, deleted or added to. A volume's releases
+  are numbered with no gaps.
+- A shipment and its steps are never altered, deleted or added to, except to record its loss and its
+  invoice, once each.
+- A new shipment is the next one of an active order, and is marked with the volume's latest release.
+  Its page count and charge are those of its steps.
+- A firm is charged for an edition of a page at most once.
+- An order starts at a release that has been entered, or at 0. It can be paused, or withdrawn before
+  its first shipment, but never moves to another firm, volume or start.
+- An invoice is never altered. It's the sum of the shipments on it, which are all that firm's.
+
+The database doesn't check that a new shipment's steps are the ones that were owed.
+
+### Only tested
+Apart from the jobs named above: what's shown as owed and billable, what an invoice takes, and who
+may see and do what.
+- src/model.tests compares generated histories with a model of firms who file real binders from the
+  printed sheets. The longest have two firms, two volumes, six pages and 100 events, which include
+  pauses, withdrawals and packets that have gone stale.
+- src/packets.tests compares the history that SQL reads with the one that the proofs are about.
+- src/main.tests tries each route as the wrong firm and in the wrong role, and injects races,
+  crashes and lost replies. It tries some of the possible faults, and not all.
+- src/privacy.tests checks that a firm gets the same replies whether or not another has had a
+  shipment, a loss or an invoice, or has paused, and whichever volume it has ordered. It doesn't
+  compare how long they take, or the ids of later shipments and invoices (see NOTES.md).
+- test/real_size.py runs the built program on releases of 10,000 pages, and on a volume with 200,000
+  changes.
