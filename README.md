@@ -92,8 +92,8 @@ That the SQL reads just those pages' history, and saves what the model does, is 
 
 On the way out (src/packets.stet, src/shipments.stet and src/sheets.stet):
 - A packet has the calculation's steps, and its page count and charge are their totals.
-- A shipment is saved only if the order that was found is active, is owed something, and its packet
-  has the code that the warehouse quoted. It's that packet that's passed on to be saved. Finding the
+- `POST /shipments` saves only the packet that's owed on the order that it found, and only if that
+  order is active, and the packet has a step and the code that the warehouse quoted. Finding the
   order, saving the rows, and that a changed packet gets another code are only tested.
 - Below its heading, a sheet has a line for each step that it's given, and no other. The line names
   the step's page, and either the release to put in or that the page is to be removed. The heading,
