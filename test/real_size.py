@@ -42,6 +42,10 @@ def wait_until_up():
     raise AssertionError("the server didn't start")
 
 
+def run_sql(statement):
+    subprocess.run(["psql", "-qX", os.environ["DATABASE_URL"], "-c", statement], check=True)
+
+
 def release(volume, number, action, pages, price):
     changes = [{"page": page, "action": action} for page in pages]
     body = {"number": number, "cents_per_page": price, "changes": changes}
@@ -66,6 +70,25 @@ def ship(order):
 
 def invoice(order):
     return call("POST", "/invoices", {"subscriber_id": order["subscriber_id"]})["cents"]
+
+
+def new_volume():
+    """Postgres samples a table again once a tenth has changed, so it may not know of a volume."""
+    pages = [str(n) for n in range(MOST_CHANGES)]
+    old = call("POST", "/volumes", {"title": "Old"})["id"]
+    release(old, 1, "add", pages[:100], 10)
+    for number in range(2, 101):
+        release(old, number, "replace", pages[:100], 10)
+    run_sql("alter table page_change set (autovacuum_enabled = off); analyze page_change")
+
+    volume = call("POST", "/volumes", {"title": "New"})["id"]
+    release(volume, 1, "add", pages, 10)
+    for number in range(2, 6):
+        release(volume, number, "replace", pages, 10)
+    order = new_order(volume, 0)
+    assert ship(order)["page_count"] == MOST_CHANGES
+    assert invoice(order) == MOST_CHANGES * 10
+    run_sql("alter table page_change reset (autovacuum_enabled)")
 
 
 def largest_releases():
@@ -127,7 +150,7 @@ def long_history():
 server = subprocess.Popen([os.environ["PROGRAM"]], env={**os.environ, "ADMIN_TOKEN": TOKEN})
 try:
     wait_until_up()
-    for scene in (largest_releases, warehouse_rush, long_history):
+    for scene in (new_volume, largest_releases, warehouse_rush, long_history):
         began = time.monotonic()
         scene()
         print(f"{scene.__name__} took {time.monotonic() - began:.1f} s", flush=True)
