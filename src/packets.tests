@@ -1,5 +1,6 @@
 import keys
 import server/db { Db }
+import server/row
 import server/scenarios
 import server/test_db
 import ./in_doubt { Ledger }
@@ -132,4 +133,66 @@ test "so it does when a page was in three parcels, and the second is lost" {
     :lose(1),
     :ship,
   ])
+}
+
+// ## How much Postgres reads
+// It plans a statement from its last sample of each table, and may keep that plan as they grow.
+
+type Sampled = never_yet | when_tiny | before_the_volume | after_everything
+
+fn all_pages(action: Str, count: Int) -> Text {
+  List.filled_by(count, page => "{action}{page}").join(" ")
+}
+
+// An order for a new volume, which has lost a parcel with every page and missed another release.
+fn order_in_doubt(page_count: Int) -> Int {
+  (firm, volume) = (add_account("Ames"), scenes.add_volume("Tax"))
+  _ = enter_release(volume, 1, all_pages("+", page_count))
+  order = scenes.order_as(firm.client, firm.id, volume, 1).int_at("id")
+  _ = enter_release(volume, 2, all_pages("~", page_count))
+  _ = scenes.lose(scenes.Binder { firm, volume, order }.ship("T{order}").int_at("id"))
+  _ = enter_release(volume, 3, all_pages("~", page_count))
+  order
+}
+
+// Counts rows and index entries, in all of the tables.
+fn rows_read_so_far(edit tx: Tx) -> Int {
+  row.required(tx.one<Int>("""
+    select coalesce(sum(pg_stat_get_xact_tuples_returned(oid)), 0)::bigint from pg_class
+    where relnamespace = 'public'::regnamespace
+    """))
+}
+
+fn rows_read_for_packet(order_id: Int) -> Int {
+  user = access.office_user()
+  db.snapshot(tx => {
+    before = rows_read_so_far(edit tx)
+    _ = show_packet(user, edit tx, order_id)
+    rows_read_so_far(edit tx) - before
+  })
+}
+
+fn sample_tables() {
+  db.transaction(tx => tx.execute("analyze page_change, shipped_step"))
+}
+
+test "a packet reads a few rows for each page, whenever Postgres last sampled the tables" {
+  sampled = each(Sampled.all)
+  has_kept_plans = each(false, true)
+  with_server(() => {
+    with db.Pool = db.new_pool(), Db = test_db.of_scene() {
+      earlier = order_in_doubt(if sampled is :when_tiny { 20 } else { 500 })
+      if sampled is :when_tiny | :before_the_volume { sample_tables() }
+
+      // Postgres may keep a statement's plan once it has run five times.
+      if has_kept_plans {
+        for _ in 0..6 { _ = rows_read_for_packet(earlier) }
+      }
+
+      page_count = 500
+      order = order_in_doubt(page_count)
+      if sampled is :after_everything { sample_tables() }
+      expect page_count <= rows_read_for_packet(order) <= 20 * page_count
+    }
+  })
 }
