@@ -266,5 +266,18 @@ pub Migrations is db.Schema {
             and standing_order.subscriber_id <> invoice.subscriber_id)
         """,
     ),
+
+    // Postgres takes a volume that it hasn't sampled to have one change, so any index that starts
+    // with `volume_id` looks as good as the key for finding a page. With this one it would read the
+    // whole volume for each page. The `where` is true of every row, and hides the index from
+    // statements that don't repeat it.
+    db.step(
+      "index_changes_since",
+      """
+        create index concurrently if not exists page_change_since
+          on page_change (volume_id, release) where release > 0
+        """,
+    ),
+    db.step("drop_changes_by_release", "drop index concurrently if exists page_change_by_release"),
   ]
 }

@@ -37,9 +37,10 @@ fn pages_in_doubt(edit tx: Tx, user: User, order: Order) -> List<Label> {
     """)
     else order.start_release
 
+  // `release > 0` lets Postgres use the index page_change_since.
   tx.all<Label>("""
     select page from {access.page_changes()}
-    where volume_id = {order.volume_id} and release > {shipped_through}
+    where volume_id = {order.volume_id} and release > {shipped_through} and release > 0
     union
     select step.page from {user.shipments()} parcel join {user.shipped_steps()} step
       on step.order_id = parcel.order_id and step.shipment_number = parcel.number
