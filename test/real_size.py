@@ -147,13 +147,18 @@ def long_history():
     assert len(call("GET", f"/volumes/{volume}/pages")["pages"]) == MOST_CHANGES
 
 
-server = subprocess.Popen([os.environ["PROGRAM"]], env={**os.environ, "ADMIN_TOKEN": TOKEN})
-try:
-    wait_until_up()
-    for scene in (new_volume, largest_releases, warehouse_rush, long_history):
-        began = time.monotonic()
-        scene()
-        print(f"{scene.__name__} took {time.monotonic() - began:.1f} s", flush=True)
-finally:
-    server.terminate()
-    server.wait()
+def run(*scenes):
+    server = subprocess.Popen([os.environ["PROGRAM"]], env={**os.environ, "ADMIN_TOKEN": TOKEN})
+    try:
+        wait_until_up()
+        for scene in scenes:
+            began = time.monotonic()
+            scene()
+            print(f"{scene.__name__} took {time.monotonic() - began:.1f} s", flush=True)
+    finally:
+        server.terminate()
+        server.wait()
+
+
+if __name__ == "__main__":
+    run(new_volume, largest_releases, warehouse_rush, long_history)
