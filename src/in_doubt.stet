@@ -88,6 +88,16 @@ spec fn is_called_for(whole: History, step: Step) -> Bool {
 pub fn Ledger.part_in_doubt(self) -> History {
   claim is_part_in_doubt(result, @history, @shipped_through)
 
+  // However often a page has changed, at most two of its changes are read: one from before the
+  // order began, and one from since.
+  claim every one in result.changes {
+    every other in result.changes {
+      one.page != other.page
+        or (one.release <= result.start_release) != (other.release <= result.start_release)
+        or one == other
+    }
+  }
+
   History {
     changes: @history.changes.filter(
       change => is_in_doubt(@history, @shipped_through, change.page)
