@@ -10,7 +10,7 @@ import ./pages { Change, Label, PagePrice, edition, newest_change }
 pub data Sent { page: Label, put_in: Int?, is_lost: Bool }
 pub Sent is Row
 
-// All that has happened to one binder.
+// What has happened to one binder. in_doubt.stet says which parts a packet can do without.
 pub data History {
   changes: List<Change>,  // by all of the volume's releases
   start_release: Int,     // The binder began up to date with this one. It began empty if that's 0.

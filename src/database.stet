@@ -156,7 +156,7 @@ pub Migrations is db.Schema {
           referencing new table as added execute function refuse_late_change()
         """,
     ),
-    // A gap would give pages the wrong prices, as `volumes.changes_to` finds those by position.
+    // A gap would give pages the wrong prices, as `volumes.last_changes` finds those by position.
     db_rules.always(
       "releases_are_in_turn",
       "volume",

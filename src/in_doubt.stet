@@ -50,15 +50,26 @@ fn is_in_doubt(history: History, shipped_through: Int, page: Label) -> Bool {
     or history.sent.any(step => step.page == page and step.is_lost)
 }
 
+// It's the last change to its page before the order began, or the last since.
+fn still_counts(history: History, change: Change) -> Bool {
+  not history.changes.any(later => {
+    later.page == change.page
+      and later.release > change.release
+      and (later.release <= history.start_release) == (change.release <= history.start_release)
+  })
+}
+
 spec fn sent_at(sent: [Sent], page: Label) -> [Sent] { sent.filter(step => step.page == page) }
 
-// `part` has all that happened to the pages in doubt, and nothing else. Only each page's own
-// shipments have to be in order, since SQL returns the rest in any order.
+// `part` has the shipments of the pages in doubt, their changes that still count, and nothing else.
+// Only each page's own shipments have to be in order, since SQL returns the rest in any order.
 spec fn is_part_in_doubt(part: History, whole: History, shipped_through: Int) -> Bool {
   part.start_release == whole.start_release
     and (every change: Change {
       part.changes.has(change)
-        == (whole.changes.has(change) and is_in_doubt(whole, shipped_through, change.page))
+        == (whole.changes.has(change)
+          and is_in_doubt(whole, shipped_through, change.page)
+          and still_counts(whole, change))
     })
     and every page: Label {
       if is_in_doubt(whole, shipped_through, page) {
@@ -101,6 +112,7 @@ pub fn Ledger.part_in_doubt(self) -> History {
   History {
     changes: @history.changes.filter(
       change => is_in_doubt(@history, @shipped_through, change.page)
+        and still_counts(@history, change)
     ),
     start_release: @history.start_release,
     sent: @history.sent.filter(step => is_in_doubt(@history, @shipped_through, step.page)),
@@ -269,7 +281,8 @@ proof fn part_reads_the_same(part: History, whole: History, shipped_through: Int
 
 proof fn same_newest(a: [Change], b: [Change], page: Label) {
   require has_no_ties(b)
-  require every change: Change { change.page != page or a.has(change) == b.has(change) }
+  require every change in a { change.page != page or b.has(change) }
+  require if newest_change(b, page) is some(newest) { a.has(newest) }
   claim newest_change(a, page) == newest_change(b, page)
 }
 

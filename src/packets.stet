@@ -37,9 +37,10 @@ fn pages_in_doubt(edit tx: Tx, user: User, order: Order) -> List<Label> {
     """)
     else order.start_release
 
-  // `release > 0` lets Postgres use the index page_change_since.
+  // `release > 0` lets Postgres use the index page_change_since. Without `distinct`, the union
+  // would sort every change.
   tx.all<Label>("""
-    select page from {access.page_changes()}
+    select distinct page from {access.page_changes()}
     where volume_id = {order.volume_id} and release > {shipped_through} and release > 0
     union
     select step.page from {user.shipments()} parcel join {user.shipped_steps()} step
@@ -48,12 +49,15 @@ fn pages_in_doubt(edit tx: Tx, user: User, order: Order) -> List<Label> {
     """)
 }
 
-// Each page's step depends on that page's history alone, so the settled pages are left out.
+// Each page's step depends on that page's history alone, so the settled pages are left out. Of its
+// changes, only two count: the last before the order began, and the last since.
 fn history_of(edit tx: Tx, user: User, order: Order) -> History {
   in_doubt = pages_in_doubt(edit tx, user, order)
-  changes = volumes.changes_to(edit tx, order.volume_id, in_doubt)
+  at_start = volumes.last_changes(edit tx, order.volume_id, in_doubt, through: order.start_release)
+  newest = volumes.last_changes(edit tx, order.volume_id, in_doubt, through: Int.max_value())
+  changes = at_start + newest.filter(change => change.release > order.start_release)
 
-  // This looks each page up by the index, as `changes_to` does.
+  // `lateral` with `offset 0` makes Postgres look each page up by the index.
   sent = tx.all<Sent>("""
     select step.page, step.put_in, step.shipment_number in (
       select number from {user.shipments()} parcel

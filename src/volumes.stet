@@ -59,12 +59,14 @@ table explain(mistake: Mistake) -> error.Error {
 }
 
 fn add_release(editor: Editor, edit tx: Tx, id: Int, new: NewRelease) -> Created<Release> {
-  next = find(edit tx, id).latest_release + 1
+  latest = find(edit tx, id).latest_release
+  next = latest + 1
   if new.number != next {
     fail error.conflict("the volume's next release is {next}", code: "release_out_of_turn")
   }
 
-  earlier = changes_to(edit tx, id, Set.of(new.changes.map(asked => copy asked.page)).keys())
+  labels = Set.of(new.changes.map(asked => copy asked.page)).keys()
+  earlier = last_changes(edit tx, id, labels, through: latest)
   if pages.first_mistake(earlier, new.changes) is some((at, mistake)) {
     fail error.with_field(explain(mistake), "changes[{at}].page")
   }
@@ -92,12 +94,12 @@ fn list_releases(_: User, edit tx: Tx, id: Int, paging: owned.Wanted<100>) -> Pa
 
 // ## Pages
 
-// The whole history of just these pages.
+// The last change to each of these pages, up to and including the release `through`.
 //
-// `lateral` with `offset 0` makes Postgres look each page up by the index. With `page = any(…)` it
-// may compare every row with every label, which takes seconds for a large release. Releases are
-// numbered from 1 with no gaps, so their prices are read once, into an array.
-pub fn changes_to(edit tx: Tx, volume_id: Int, labels: [Label]) -> List<Change> {
+// `lateral` makes Postgres look each page up by the key. With `page = any(…)` it may compare every
+// row with every label, which takes seconds for a large release. Releases are numbered from 1 with
+// no gaps, so their prices are read once, into an array.
+pub fn last_changes(edit tx: Tx, volume_id: Int, labels: [Label], through: Int) -> List<Change> {
   tx.all<Change>("""
     select change.page, change.release, change.action,
       (array(select cents_per_page from {access.releases()} priced
@@ -105,7 +107,8 @@ pub fn changes_to(edit tx: Tx, volume_id: Int, labels: [Label]) -> List<Change> 
     from unnest({labels}::text[]) wanted (page)
     cross join lateral (
       select * from {access.page_changes()} found
-      where found.volume_id = {volume_id} and found.page = wanted.page offset 0) change
+      where found.volume_id = {volume_id} and found.page = wanted.page and found.release <= {through}
+      order by found.release desc limit 1) change
     """)
 }
 
@@ -116,7 +119,7 @@ data Checklist is Json { latest_release: Int, pages: List<CurrentPage> }
 fn list_pages(_: User, edit tx: Tx, id: Int) -> Checklist {
   volume = find(edit tx, id)
   labels = tx.all<Label>("select distinct page from {access.page_changes()} where volume_id = {id}")
-  current = pages.pages_after(changes_to(edit tx, id, labels))
+  current = pages.pages_after(last_changes(edit tx, id, labels, through: volume.latest_release))
   var listed = current.map((page, change) => CurrentPage { page, release: change.release })
   listed.sort_by(entry => pages.filing_key(entry.page))
   Checklist { latest_release: volume.latest_release, pages: listed }
