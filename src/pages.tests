@@ -34,4 +34,9 @@ test "labels sort as a binder does" {
   expect labels.reversed().sorted_by(page => filing_key(page)) == labels
 }
 
+test "zeros in front of a number don't move its page" {
+  labels: List<Label> = ["1-001", "1-2", "1-09", "1-010", "1-11", "1-100", "007", "8", "10"]
+  expect labels.reversed().sorted_by(page => filing_key(page)) == labels
+}
+
 expect is_label("App.B-12.1") and not is_label(each("", "1 2", "§1", "1\n", "9".repeat(33)))
