@@ -39,4 +39,32 @@ test "zeros in front of a number don't move its page" {
   expect labels.reversed().sorted_by(page => filing_key(page)) == labels
 }
 
+type Width = Int where 1 <= it <= 6
+data Number { value: u16, width: Width }
+data Folio { chapter: Number, page: Number, point: Number? }
+
+fn Number.printed(self) -> Text { Int(@value).zero_pad(@width) }
+
+fn Folio.label(self) -> Label {
+  point = @point.map(number => ".{number.printed()}") else ""
+  "{@chapter.printed()}-{@page.printed()}{point}"
+}
+
+fn Folio.values(self) -> List<u16> {
+  var values: List<u16> = [@chapter.value, @page.value]
+  if @point is some(number) { values.push(number.value) }
+  values
+}
+
+test "labels sort by the values of their numbers, however those are printed" (folios: List<Folio>) {
+  filed = folios.sorted_by(folio => filing_key(folio.label()))
+  expect filed.map(folio => folio.values()).is_sorted()
+}
+
+// A tie would leave the order to SQL, and the same packet could then have two codes.
+test "no two labels sort alike" (value: u16, one: Width, other: Width, page: Label) {
+  labels: List<Label> = [Int(value).zero_pad(one), Int(value).zero_pad(other), page]
+  expect Set.of(labels.map(label => filing_key(label))).size == Set.of(labels).size
+}
+
 expect is_label("App.B-12.1") and not is_label(each("", "1 2", "§1", "1\n", "9".repeat(33)))
