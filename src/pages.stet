@@ -101,10 +101,18 @@ pub fn first_mistake(changes: [Change], edits: [Edit]) -> (Int, Mistake)? {
 pub fn filing_key(page: Label) -> List<u8> {
   var key = List<u8>()
   for run in page.bytes.chunks_by(b => b.is_digit()) {
-    // A longer number is a larger one. The 0 keeps numbers ahead of letters.
-    if run[0].is_digit() { key.extend(['0', u8(run.size)]) }
-    key.extend(run)
+    if run[0].is_digit() {
+      // A longer number is a larger one. The '0' keeps numbers ahead of letters.
+      digits = run.trim_start_chars("0")
+      key.extend(['0', u8(digits.size)])
+      key.extend(digits)
+    } else {
+      key.extend(run)
+    }
   }
 
+  // This settles a tie, such as 2-09 with 2-9.
+  key.push(0)
+  key.extend(page)
   key
 }
