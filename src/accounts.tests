@@ -27,6 +27,15 @@ test "only the office hands out tokens, and a new token ends the last one" {
   })
 }
 
+test "the admin's account can't be given a token, since that wouldn't end ADMIN_TOKEN" {
+  with_server(() => {
+    for client in [admin(), scenes.add_account("Olive", "office").client] {
+      refused = client.post("/accounts/1/token", "")
+      expect refused.status() == 409 and refused.text_at("code") == "token_is_a_setting"
+    }
+  })
+}
+
 test "staff see every account, and a subscriber only their own" {
   with_server(() => {
     (ames, editor) = (scenes.add_account("Ames"), scenes.add_account("Ed", "editor"))
