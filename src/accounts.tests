@@ -27,6 +27,28 @@ test "only the office hands out tokens, and a new token ends the last one" {
   })
 }
 
+test "every account has just one token that works, whichever are asked for" {
+  asked = [each(1..=5), each(1..=5)]
+  with_server(() => {
+    // For each account, a client with each token that it has had.
+    var holders = Map.of_pairs([(1, List.filled(1, admin()))])
+    for role in ["subscriber", "editor", "warehouse", "office"] {
+      account = scenes.add_account(role, role)
+      holders[account.id] = [account.client]
+    }
+
+    for id in asked {
+      reply = admin().post("/accounts/{id}/token", "")
+      if reply.status() == 201 { holders[id].push(with_token("new", reply.text_at("token"))) }
+    }
+
+    for _, clients in holders {
+      statuses = clients.map(client => client.get("/accounts").status())
+      expect statuses == List.filled(clients.size - 1, 401) + [200]
+    }
+  })
+}
+
 test "the admin's account can't be given a token, since that wouldn't end ADMIN_TOKEN" {
   with_server(() => {
     for client in [admin(), scenes.add_account("Olive", "office").client] {
