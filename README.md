@@ -46,7 +46,7 @@ read the volumes and their own records.
 | Route | Who writes | What it does |
 |-|-|-|
 | `GET`, `POST /accounts` | office | Lists or adds firms and staff |
-| `POST /accounts/:id/token` | office | Issues a token, and ends the account's last one |
+| `POST /accounts/:id/token` | office | Issues a token, and ends the account's last one. The admin's is only ever ADMIN_TOKEN |
 | `GET`, `POST /volumes` | editor | Lists or adds volumes |
 | `GET`, `POST /volumes/:id/releases` | editor | Lists or enters releases |
 | `GET /volumes/:id/pages` | | The current pages, in filing order |
@@ -112,6 +112,7 @@ These hold for any program's statements, unless it turns off or drops the trigge
 - An order starts at a release that has been entered, or at 0. It can be paused, or withdrawn before
   its first shipment, but never moves to another firm, volume or start.
 - An invoice is never altered. It's the sum of the shipments on it, which are all that firm's.
+- No token is stored for the admin's account.
 
 The database doesn't check that a new shipment's steps are the ones that were owed.
 

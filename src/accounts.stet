@@ -37,6 +37,10 @@ fn list_accounts(user: User, edit tx: Tx, paging: owned.Wanted<100>) -> Page<Acc
 
 // The account's last token stops working.
 fn replace_token(office: Office, edit tx: Tx, id: Int) -> http.Response {
+  if id == access.admin_id {
+    fail error.conflict("the admin's token is set by ADMIN_TOKEN", code: "token_is_a_setting")
+  }
+
   token = auth.new_token()
   tx.must_change("update {office.accounts()} set token_hash = {token.hash} where id = {id}")
   http.json_with_token(201, "token", token)

@@ -279,5 +279,15 @@ pub Migrations is db.Schema {
         """,
     ),
     db.step("drop_changes_by_release", "drop index concurrently if exists page_change_by_release"),
+
+    // The admin's only token is ADMIN_TOKEN, so changing that setting shuts out whoever had it.
+    db.step(
+      "admin_has_no_stored_token",
+      """
+        update account set token_hash = null where id = 1;
+        alter table account
+          add constraint admin_has_no_stored_token check (id <> 1 or token_hash is null)
+        """,
+    ).ignorable(),
   ]
 }

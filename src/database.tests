@@ -3,6 +3,7 @@ import sql
 import server/db { Db }
 import server/scenarios
 import server/test_db
+import ./main
 import ./scenes { enter_release, first_order, test_keys, with_server }
 
 with scenarios
@@ -218,6 +219,21 @@ test "the database refuses to add a charge to an invoice that has been issued" {
     id = scenes.Binder { firm: boyd, volume: 1, order }.ship("T4").int_at("id")
     expect is_refused_by("invoice_is_one_firms", [
       "update shipment set invoice_id = 1 where id = {id}",
+    ])
+  })
+}
+
+test "the database drops a token that was stored for the admin, and refuses another" {
+  before_the_rule = Migrations.steps[..33]
+  inserts: List<Sql> = [
+    "update account set token_hash = 'admin'",
+    "insert into account (name, role, token_hash) values ('Olive', 'office', 'olive')",
+  ]
+
+  test_db.run(main.main, before_the_rule, inserts: inserts, () => {
+    expect test_db.rows("select name from account where token_hash is not null") == [["Olive"]]
+    expect is_refused_by("admin_has_no_stored_token", [
+      "update account set token_hash = 'admin' where id = 1",
     ])
   })
 }
