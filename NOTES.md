@@ -15,6 +15,14 @@
 - **What if a parcel is recorded as lost by mistake, after the firm has filed it?** The loss stands,
   and its current pages are sent again free. But if it added a page that's removed before then, no
   packet tells the firm to take that page out, since the service takes it that it never arrived.
+  The alternative is a "remove it if it's there" line for such pages, which may cost a parcel.
+- **What if a parcel is only late, and turns up after the firm has filed the next one?** Filing it
+  could put an old page over a new one, and throwing it away leaves gaps. The service sees neither.
+  So the warehouse has to record a loss whenever a firm says that it went on without a parcel, even
+  one that's delivered later. The sheet could also tell firms never to file a packet out of turn.
+- **What if an order's `start_release` turns out to be wrong after its first shipment?** It can't be
+  changed, and the order can't be withdrawn. If it was too high, the pages that the firm lacks aren't
+  sent until a release replaces them. The only way to start again is a new account for the firm.
 
 ## Rules that must always hold
 1. Following a packet's instructions leaves exactly the current pages in my binder.
@@ -26,7 +34,8 @@
 
 ## Other rules
 - A page's label has 1 to 32 letters, digits, dots and hyphens, and case matters. The numbers in it
-  sort by value, so 2-9 is filed before 2-10. Roman numerals sort as letters.
+  sort by value, so 2-9 is filed before 2-10 and 2-010. Those two are different pages. Roman
+  numerals sort as letters.
 - A volume's releases are numbered from 1, and entered in turn. One has 1 to 10,000 changes, and a
   price of 0 to 1,000,000 cents a page.
 - A release is final. A mistake is mended by the next one, and its price can't be changed.

@@ -63,7 +63,7 @@ read the volumes and their own records.
 
 Each of a packet's `steps` has a `page`, and the releases whose editions to `take_out` and `put_in`,
 either of which may be null. A list has `items`, and a `next` to pass as `?after=` if there are more.
-A refusal has an `error`, and often a `code`. A write that's repeated with the same
+A refusal has an `error`, and often a `code`. A write that's repeated within a day with the same
 `Idempotency-Key` header is done once, except that each request for a token gets a new one.
 `GET /healthz` needs no token.
 
@@ -76,19 +76,20 @@ src/pages.stet):
 - Following a packet's steps leaves exactly the current pages in the binder, taking it that the firm
   filed every parcel that isn't recorded as lost. No step is needless, and no page is listed twice.
 - A packet never includes a page that has since been replaced or removed.
-- A page is free if it was shipped before, and so is any that the firm would have but for a lost
-  parcel. Every other page costs its release's price.
+- A page is free if that edition of it was shipped before, and so is any that the firm would have
+  but for a lost parcel. Every other page costs its release's price.
 - A release's changes pass their check exactly when they add only missing pages, replace or remove
-  only pages that are there, and name no page twice.
+  only pages that are there, and name no page twice. Looking those pages up is only tested.
 
 The routes give the calculation only the pages *in doubt*: those that a release has changed since
 the order's last shipment, or its start, and those that were in a lost parcel. For any sequence of
 releases, shipments and losses, in a model of the saved history (src/in_doubt.stet):
 - Every other page is already current in the binder, and leaving those out changes no step.
+- At most two changes to a page are read, and leaving out the rest changes no step.
 - A packet charges for just the current pages that were printed since that shipment or start,
   whichever parcels were lost.
 
-That the SQL reads just those pages' history, and saves what the model does, is only tested.
+That the SQL reads just that part of the history, and saves what the model does, is only tested.
 
 On the way out (src/packets.stet, src/shipments.stet and src/sheets.stet):
 - A packet has the calculation's steps, and its page count and charge are their totals.
@@ -117,16 +118,19 @@ These hold for any program's statements, unless it turns off or drops the trigge
 The database doesn't check that a new shipment's steps are the ones that were owed.
 
 ### Only tested
-Apart from the jobs named above: what's shown as owed and billable, what an invoice takes, and who
-may see and do what.
+Apart from the jobs named above: what's shown as owed and billable, what an invoice takes, the order
+in which pages are listed, and who may see and do what.
 - src/model.tests compares generated histories with a model of firms who file real binders from the
   printed sheets. The longest have two firms, two volumes, six pages and 100 events, which include
   pauses, withdrawals and packets that have gone stale.
-- src/packets.tests compares the history that SQL reads with the one that the proofs are about.
+- src/packets.tests compares the history that SQL reads with the one that the proofs are about. It
+  also counts the rows that Postgres reads for a packet, with fresh and stale statistics.
 - src/main.tests tries each route as the wrong firm and in the wrong role, and injects races,
   crashes and lost replies. It tries some of the possible faults, and not all.
 - src/privacy.tests checks that a firm gets the same replies whether or not another has had a
   shipment, a loss or an invoice, or has paused, and whichever volume it has ordered. It doesn't
   compare how long they take, or the ids of later shipments and invoices (see NOTES.md).
 - test/real_size.py runs the built program on releases of 10,000 pages, and on a volume with 200,000
-  changes.
+  changes. slow/longest_history.py, which the gate doesn't run, has 1,400,000. `/owed` still slows as
+  a volume's history grows: 25 empty binders take about 2 s at the first size and 15 s at the second,
+  and a request is given 30 s.

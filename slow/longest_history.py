@@ -1,7 +1,7 @@
 #!/usr/bin/env python3
 """Runs the built server on more changes than a request has the memory or the time to read.
 
-It takes about a minute, so the gate leaves it out. After `stet build`, run it from the project's top:
+It takes about a minute, so the gate leaves it out. Run `stet build`, and then from the same folder:
 
     DATA=$(mktemp -d) kit/bin/with-database slow/longest_history.py
 """
