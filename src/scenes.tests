@@ -37,8 +37,14 @@ pub fn add_volume(title: Str) -> Int {
 }
 
 // The changes are written as in "+1 ~2 -3", which adds page 1, replaces 2 and removes 3. A page
-// costs ten cents times the release's number.
-pub fn enter_release(volume: Int, number: Int, changes: Str, by: TestClient? = none) -> Reply {
+// costs ten cents times the release's number, unless there's a `price`.
+pub fn enter_release(
+  volume: Int,
+  number: Int,
+  changes: Str,
+  by: TestClient? = none,
+  price: Int? = none,
+) -> Reply {
   edits = changes.words().map(word => {
     action = match word[0] {
       '+' => "add"
@@ -49,7 +55,8 @@ pub fn enter_release(volume: Int, number: Int, changes: Str, by: TestClient? = n
     json.object().put("page", word[1..]).put("action", action).finish()
   })
 
-  body = "\{\"number\":{number},\"cents_per_page\":{number * 10},\"changes\":[{edits.join(",")}]}"
+  cents = price else (number * 10)
+  body = "\{\"number\":{number},\"cents_per_page\":{cents},\"changes\":[{edits.join(",")}]}"
   (by else admin()).post("/volumes/{volume}/releases", body)
 }
 
