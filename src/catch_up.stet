@@ -47,6 +47,19 @@ pub spec fn filed(at_start: Int?, sent: [Sent], page: Label) -> Int? {
 
 pub spec fn History.held(self, page: Label) -> Int? { filed(@edition_at_start(page), @sent, page) }
 
+// Whether `found` could really be at this page. The firm may have followed each step of a lost
+// parcel, skipped it, or only taken out the page that was there.
+pub spec fn may_be_filed(at_start: Int?, sent: [Sent], page: Label, found: Int?) -> Bool {
+  last = sent.last() else return found == at_start
+  if last.page == page and not last.is_lost { return found == last.put_in }
+  (last.page == page and (found == last.put_in or found is none))
+    or may_be_filed(at_start, sent[..sent.size - 1], page, found)
+}
+
+pub spec fn History.may_hold(self, page: Label, found: Int?) -> Bool {
+  may_be_filed(@edition_at_start(page), @sent, page, found)
+}
+
 // What would be filed at this page if every parcel had arrived.
 spec fn History.held_without_losses(self, page: Label) -> Int? {
   last = @sent.last_where(step => step.page == page) else return @edition_at_start(page)

@@ -128,6 +128,15 @@ pub fn Ledger.steps_from(self, part: History) -> List<Step> {
     after_following(result, page, @history.held(page)) == edition(@history.changes, page)
   }
 
+  // So it does whether the firm filed all, some or none of each lost parcel.
+  claim every page: Label {
+    every found: Int? {
+      if @history.may_hold(page, found) {
+        after_following(result, page, found) == edition(@history.changes, page)
+      }
+    }
+  }
+
   // Leaving pages out changes no step, and no page is listed twice.
   claim every step in result { is_called_for(@history, step) }
   claim every page: Label { result.count(step => step.page == page) <= 1 }

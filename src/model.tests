@@ -84,6 +84,7 @@ fn follow(edit binder: Pages, instructions: [Instruction]) {
   }
 }
 
+// This is the binder if the firm filed nothing from a lost parcel.
 fn Order.binder(self) -> Pages {
   var binder = copy @at_start
   for parcel in @parcels {
@@ -93,15 +94,29 @@ fn Order.binder(self) -> Pages {
   binder
 }
 
+// Every binder that the firm could have, since it may have filed any part of each lost parcel.
+fn Order.possible_binders(self) -> List<Pages> {
+  var binders: List<Pages> = [@at_start]
+  for parcel in @parcels {
+    for instruction in parcel.instructions {
+      skipped: List<Pages> = if parcel.is_lost { copy binders } else { [] }
+      for edit binder in binders { follow(edit binder, [instruction]) }
+      for binder in skipped { binders.push_unique(binder) }
+    }
+  }
+
+  binders
+}
+
 fn Order.was_shipped(self, instruction: Instruction) -> Bool {
   @parcels.any(parcel => parcel.instructions.has(instruction))
 }
 
-// What someone would do who compared the binder with the volume, page by page.
+// What someone would do who compared each possible binder with the volume, page by page.
 fn Order.needs(self, volume: Volume) -> List<Instruction> {
-  (binder, current) = (@binder(), volume.pages())
+  (binders, current) = (@possible_binders(), volume.pages())
   labels
-    .filter(page => binder.get(page) != current.get(page))
+    .filter(page => binders.any(binder => binder.get(page) != current.get(page)))
     .map(page => Instruction { page, put_in: current.get(page) })
 }
 
@@ -125,7 +140,7 @@ fn Order.read_sheet(self, id: Int, volume: Volume) -> List<Instruction> {
   binder = @binder()
   instructions = body.lines().map(line => match line.words().list() {
     ["Remove", "page", page] => {
-      expect binder.has(page)
+      expect @possible_binders().any(possible => possible.has(page))
       Instruction { page, put_in: none }
     }
     [verb, "page", page, "enclosed", "from", "release", release, ..] => {
@@ -176,7 +191,7 @@ fn Order.ship(edit self, packed: Packed, volume: Volume, edit firm: Firm) {
   expect recorded.json_at("steps") == packed.steps and instructions == instructions_in(recorded)
 
   @parcels.push(Parcel { id, instructions })
-  expect @binder() == volume.pages()
+  expect @possible_binders().all(binder => binder == volume.pages())
   firm.twins_bill += @twins_charge(volume)
   @twin = volume.pages()
 }
