@@ -12,10 +12,6 @@
   whole binder up to date. They stay owed and free, but the rest of that packet is charged.
 - **May a firm know how busy the publisher is?** Orders, shipments and invoices are numbered across
   all firms, so the gaps in a firm's own ids count the others'. They don't say whose, or for what.
-- **What if a parcel is recorded as lost by mistake, after the firm has filed it?** The loss stands,
-  and its current pages are sent again free. But if it added a page that's removed before then, no
-  packet tells the firm to take that page out, since the service takes it that it never arrived.
-  The alternative is a "remove it if it's there" line for such pages, which may cost a parcel.
 - **What if a parcel is only late, and turns up after the firm has filed the next one?** Filing it
   could put an old page over a new one, and throwing it away leaves gaps. The service sees neither.
   So the warehouse has to record a loss whenever a firm says that it went on without a parcel, even
@@ -25,12 +21,14 @@
   sent until a release replaces them. The only way to start again is a new account for the firm.
 
 ## Rules that must always hold
-1. Following a packet's instructions leaves exactly the current pages in my binder.
+1. Following a packet's instructions leaves exactly the current pages in my binder, whether I filed
+   all, some or none of each lost parcel, so long as I filed nothing out of turn.
 2. A packet never includes a page that has since been replaced or removed.
 3. I'm never billed again for pages that I'm owed because a parcel was lost.
 4. I'm never billed twice for anything: a page is charged once, and a charge is on one invoice.
 5. What's recorded as shipped to me is what the warehouse packed, under a standing order of mine.
 6. No other firm sees or changes my orders, shipments or invoices.
+7. Taking out what a lost parcel may have left changes neither the pages that I'm sent nor what I pay.
 
 ## Other rules
 - A page's label has 1 to 32 letters, digits, dots and hyphens, and case matters. The numbers in it
@@ -48,6 +46,10 @@
 - A packet that only removes pages is still shipped, for its instructions, and is free.
 - A parcel counts as filed until it's recorded as lost, which can be at any time, even after later
   ones. The next packet then fills the gaps.
+- A lost parcel may have been filed all the same. So a packet also removes each page that isn't
+  current, was enclosed in a lost parcel, and since the last such parcel has had no step in one that
+  isn't lost. Its `take_out` is the edition in that last lost parcel, unless the page was to be
+  removed anyway. It's a removal like any other, and each sheet says to go on if the page isn't there.
 - A loss is final. If the parcel turns up, the firm throws it away, as each sheet says.
 - A sheet has the volume's title on one line, with a space for each line break or control character.
 - A shipment can be billed as soon as it's recorded. An invoice takes all of a firm's unbilled

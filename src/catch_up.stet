@@ -1,7 +1,8 @@
 // Works out the one packet that brings a binder up to date, and what may be charged for it.
 //
 // A binder needn't match any release, since a parcel can be lost while a later one arrives. So the
-// packet is worked out page by page, from what the binder holds and what's current.
+// packet is worked out page by page, from what the binder holds and what's current. A parcel that's
+// recorded as lost may have been filed all the same, so its withdrawn pages are taken out too.
 import json { Json }
 import sql { Row }
 import ./pages { Change, Label, PagePrice, edition, newest_change }
@@ -60,6 +61,25 @@ pub spec fn History.may_hold(self, page: Label, found: Int?) -> Bool {
   may_be_filed(@edition_at_start(page), @sent, page, found)
 }
 
+// The edition in the last lost parcel that enclosed this page, unless the page has since had a step
+// in one that isn't lost.
+pub spec fn stray(sent: [Sent], page: Label) -> Int? {
+  last = try sent.last()
+  if last.page == page and not last.is_lost { return none }
+  if last.page == page and last.put_in is not none { return last.put_in }
+  stray(sent[..sent.size - 1], page)
+}
+
+// The edition that a step at this page takes out. A stray counts only if there'd be no step without
+// it, and the page isn't current.
+pub spec fn History.outgoing(self, page: Label) -> Int? {
+  if @held(page) is none and edition(@changes, page) is none {
+    stray(@sent, page)
+  } else {
+    @held(page)
+  }
+}
+
 // What would be filed at this page if every parcel had arrived.
 spec fn History.held_without_losses(self, page: Label) -> Int? {
   last = @sent.last_where(step => step.page == page) else return @edition_at_start(page)
@@ -100,6 +120,24 @@ fn History.binder(self) -> Map<Label, Int> {
   binder
 }
 
+// Returns the editions that lost parcels may have left in the binder.
+fn History.strays(self) -> Map<Label, Int> {
+  claim every page: Label { result.get(page) == stray(@sent, page) }
+
+  var strays = Map<Label, Int>()
+  for at, step in @sent {
+    invariant every page: Label { strays.get(page) == stray(@sent[..at], page) }
+
+    if not step.is_lost {
+      _ = strays.swap_remove(step.page)
+    } else if step.put_in is some(release) {
+      strays[step.page] = release
+    }
+  }
+
+  strays
+}
+
 // Returns the packet's steps, in filing order. There are none if the binder is up to date.
 pub fn History.steps(self) -> List<Step> {
   // Following the instructions leaves exactly the current pages in the binder.
@@ -107,12 +145,19 @@ pub fn History.steps(self) -> List<Step> {
     after_following(result, page, @held(page)) == edition(@changes, page)
   }
 
+  // They also take out each withdrawn page that a lost parcel may have left.
+  claim every page: Label {
+    if edition(@changes, page) is none and stray(@sent, page) is not none {
+      result.any(step => step.page == page and step.put_in is none)
+    }
+  }
+
   // No page is listed twice, so none is packed or charged twice.
   claim every page: Label { result.count(step => step.page == page) <= 1 }
 
-  // Each step names the page that's really there, and none is needless.
+  // Each step names the page that's there, or may be, and none is needless.
   claim every step in result {
-    step.take_out == @held(step.page) and step.put_in != step.take_out
+    step.take_out == @outgoing(step.page) and step.put_in != step.take_out
   }
 
   // No page in the packet has since been replaced or removed.
@@ -140,11 +185,12 @@ pub fn History.steps(self) -> List<Step> {
     }
   }
 
-  (binder, current) = (@binder(), pages.pages_after(@changes))
+  (binder, strays, current) = (@binder(), @strays(), pages.pages_after(@changes))
   shipped = Set.of(@sent.map(step => (step.page, step.put_in)))
 
   var labels = Set.of(current.keys())
   labels.extend(binder.keys())
+  labels.extend(strays.keys())
 
   var steps = List<Step>()
   for page in labels {
@@ -159,12 +205,13 @@ pub fn History.steps(self) -> List<Step> {
 
     invariant every done: Label {
       _rest.has(done)
-        or @held(done) == edition(@changes, done)
+        or @outgoing(done) == edition(@changes, done)
         or any step in steps { step.page == done }
     }
 
-    (take_out, newest) = (binder.get(page), current.get(page))
+    (held, newest) = (binder.get(page), current.get(page))
     put_in = newest?.release
+    take_out = if held is none and put_in is none { strays.get(page) } else { held }
     if put_in == take_out { continue }
 
     is_resent = put_in is not none and shipped.has((page, put_in))

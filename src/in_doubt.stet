@@ -82,7 +82,7 @@ spec fn is_part_in_doubt(part: History, whole: History, shipped_through: Int) ->
 
 // The step is the one that `whole` calls for at its page.
 spec fn is_called_for(whole: History, step: Step) -> Bool {
-  step.take_out == whole.held(step.page)
+  step.take_out == whole.outgoing(step.page)
     and step.put_in == edition(whole.changes, step.page)
     and step.put_in != step.take_out
     and step.is_resent == (step.put_in is some(release) and whole.was_shipped(step.page, release))

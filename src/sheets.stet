@@ -78,6 +78,7 @@ fn heading(title: Str, shipment: Shipment) -> Text {
     File packets in the order of their numbers. If an earlier one is missing, tell us, and go on
     with this one. Throw away a packet that was reported lost, even if it turns up.
     Before you file a page, take out any page that has the same number.
+    If a page to be removed isn't there, go on to the next instruction.
 
     """
 }

@@ -151,8 +151,8 @@ pub fn show_shipment(user: User, edit tx: Tx, id: Int) -> Contents {
   Contents { shipment, steps }
 }
 
-// Nothing is sent from here. The parcel's steps count as never filed, so the order's next packet
-// makes up for those that still matter. Recording a loss again changes nothing.
+// Nothing is sent from here. The parcel may or may not have been filed, so the order's next packet
+// mends the binder either way. Recording a loss again changes nothing.
 fn record_loss(warehouse: Warehouse, edit tx: Tx, id: Int) -> Shipment {
   error.found(tx.execute_one<Shipment>("""
     update {warehouse.shipments()} set lost_at = coalesce(lost_at, now()) where id = {id}
