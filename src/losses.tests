@@ -8,6 +8,9 @@ with Keys, keys.KeyChecks = test_keys()
 
 const if_not_there: Str = "If a page to be removed isn't there, go on to the next instruction."
 
+const never_out_of_turn: Str =
+  "Never file a packet after one with a higher number. Throw it away, and tell us that it's lost."
+
 // Every page costs ten cents.
 fn release(volume: Int, number: Int, changes: Str) {
   expect scenes.enter_release(volume, number, changes, price: 10).status() == 201
@@ -51,7 +54,7 @@ test "a withdrawn page that a lost parcel may have left is removed, until that r
     b = tax.ship("B")
     expect b.status() == 201 and b.int_at("page_count") == 0 and b.int_at("cents") == 0
     sheet = sheet_of(b.int_at("id"))
-    expect sheet.heading.has(if_not_there)
+    expect sheet.heading.has(if_not_there) and sheet.heading.has(never_out_of_turn)
     expect sheet.instructions == ["Remove   page 1-3"]
     expect steps_in(tax.packet()).is_empty()
     expect scenes.billable(admin()) == ["Ames 10"]
@@ -119,5 +122,16 @@ test "a removal that's owed anyway names the edition that's known to be filed" {
     _ = lose(tax.ship("B").int_at("id"))
     release(tax.volume, 4, "-1-3")
     expect steps_in(tax.packet()) == ["1-3: 2>0, 0"]
+  })
+}
+
+test "a parcel that turns up after the next one says to throw it away, and isn't missed" {
+  with_server(() => {
+    (tax, a) = after_parcel_a()
+    release(tax.volume, 3, "~1-3")
+    expect tax.ship("B").status() == 201
+    expect sheet_of(a).heading.has(never_out_of_turn)
+    _ = lose(a)
+    expect steps_in(tax.packet()).is_empty()
   })
 }
