@@ -367,3 +367,53 @@ test "so do two firms with two volumes each, who also pause, withdraw and order 
     }
   })
 }
+
+// ## Parcels that arrive in any order
+
+// Keeps the one real binder, and knows only what the sheets say. A colleague may report any parcel
+// as lost without telling the clerk.
+data Clerk { binder: Pages, highest_filed: Int = 0, received: Set<Int> = Set() }
+
+// Opens one of the parcels that are still on their way, if there are any.
+fn Clerk.receive(edit self, edit order: Order, edit rng: random.Rng) {
+  on_the_way = order.parcels.filter(parcel => not @received.has(parcel.id))
+  id = (rng.choice(on_the_way) else return).id
+  @received.add(id)
+
+  at = order.parcels.find_where(parcel => parcel.id == id) else panic("it was shipped")
+  sheet = order.server.firm.client.get("/shipments/{id}/sheet").body
+  if at + 1 < @highest_filed and sheet.contains("Never file a packet after one with a higher") {
+    expect scenes.lose(id).status() == 200
+    order.parcels[at].is_lost = true
+  } else {
+    follow(edit @binder, order.parcels[at].instructions)
+    @highest_filed = max(@highest_filed, at + 1)
+  }
+}
+
+test "a clerk who does as the sheets say ends up with the current pages, however parcels arrive" (
+  seed: Seed,
+) {
+  set_time_limit(5m)
+  with_server(() => {
+    var rng = random.new(u64(seed)), model = Model.new(["Ames"], 1)
+    model.act(0, 0, :release([:printed, :printed, :printed]))
+    model.act(0, 0, :order(0))
+    var clerk = Clerk { binder: model.volumes[0].pages() }
+
+    for _ in 0..5 {
+      for _ in 0..3 {
+        model.act(0, 0, :release(labels.map(_ => Fate.all[rng.below(3)])))
+        model.act(0, 0, :ship)
+        if rng.below(3) == 0 { model.act(0, 0, :lose(rng.below(3))) }
+        if rng.below(3) == 0 { clerk.receive(edit model.orders[(0, 0)], edit rng) }
+      }
+
+      // Everything turns up in the end, and then so does a packet of whatever is still owed.
+      for _ in 0..3 { clerk.receive(edit model.orders[(0, 0)], edit rng) }
+      model.act(0, 0, :ship)
+      clerk.receive(edit model.orders[(0, 0)], edit rng)
+      expect clerk.binder == model.volumes[0].pages()
+    }
+  })
+}
