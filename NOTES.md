@@ -12,10 +12,6 @@
   whole binder up to date. They stay owed and free, but the rest of that packet is charged.
 - **May a firm know how busy the publisher is?** Orders, shipments and invoices are numbered across
   all firms, so the gaps in a firm's own ids count the others'. They don't say whose, or for what.
-- **What if a parcel is only late, and turns up after the firm has filed the next one?** Filing it
-  could put an old page over a new one, and throwing it away leaves gaps. The service sees neither.
-  So the warehouse has to record a loss whenever a firm says that it went on without a parcel, even
-  one that's delivered later. The sheet could also tell firms never to file a packet out of turn.
 - **What if an order's `start_release` turns out to be wrong after its first shipment?** It can't be
   changed, and the order can't be withdrawn. If it was too high, the pages that the firm lacks aren't
   sent until a release replaces them. The only way to start again is a new account for the firm.
@@ -51,6 +47,8 @@
   isn't lost. Its `take_out` is the edition in that last lost parcel, unless the page was to be
   removed anyway. It's a removal like any other, and each sheet says to go on if the page isn't there.
 - A loss is final. If the parcel turns up, the firm throws it away, as each sheet says.
+- Each sheet says never to file a packet after one with a higher number, but to throw it away and
+  report it lost.
 - A sheet has the volume's title on one line, with a space for each line break or control character.
 - A shipment can be billed as soon as it's recorded. An invoice takes all of a firm's unbilled
   charges, and is final. Payments, credits, tax and postage are outside this service.

@@ -38,6 +38,16 @@ Here a firm that has release 1 misses two more, and its catch-up parcel is lost:
     api /billable                   # 27 cents, for the first parcel
     api /invoices --json '{"subscriber_id": 2}'
 
+## Late and lost parcels
+**Warehouse: record a loss whenever a firm goes on without a parcel,** even one that's only late or
+is delivered afterward. The service counts a parcel as filed until then, so only a recorded loss gets
+its gaps filled. It's safe to record one that the firm did file: the next packet sends its current
+pages again free, and removes those that have been withdrawn.
+
+The service can't see a packet that's filed out of turn, which can put old pages over new ones with
+nothing shown as owed. Each sheet tells the firm never to file a packet after one with a higher
+number, but to throw it away and report it lost.
+
 ## Routes
 Each takes a bearer token. The roles are `subscriber`, `editor`, `warehouse` and `office`, which
 ADMIN_TOKEN has. The office may use every route. Staff can read everything, and a subscriber can

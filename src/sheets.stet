@@ -77,6 +77,7 @@ fn heading(title: Str, shipment: Shipment) -> Text {
 
     File packets in the order of their numbers. If an earlier one is missing, tell us, and go on
     with this one. Throw away a packet that was reported lost, even if it turns up.
+    Never file a packet after one with a higher number. Throw it away, and tell us that it's lost.
     Before you file a page, take out any page that has the same number.
     If a page to be removed isn't there, go on to the next instruction.
 
