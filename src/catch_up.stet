@@ -51,6 +51,9 @@ pub spec fn History.held(self, page: Label) -> Int? { filed(@edition_at_start(pa
 // Whether `found` could really be at this page. The firm may have followed each step of a lost
 // parcel, skipped it, or only taken out the page that was there.
 pub spec fn may_be_filed(at_start: Int?, sent: [Sent], page: Label, found: Int?) -> Bool {
+  claim if found == filed(at_start, sent, page) { result }
+  claim if found is not none and found == stray(sent, page) { result }
+
   last = sent.last() else return found == at_start
   if last.page == page and not last.is_lost { return found == last.put_in }
   (last.page == page and (found == last.put_in or found is none))
@@ -64,6 +67,8 @@ pub spec fn History.may_hold(self, page: Label, found: Int?) -> Bool {
 // The edition in the last lost parcel that enclosed this page, unless the page has since had a step
 // in one that isn't lost.
 pub spec fn stray(sent: [Sent], page: Label) -> Int? {
+  claim result is none or any step in sent { step.page == page and step.is_lost }
+
   last = try sent.last()
   if last.page == page and not last.is_lost { return none }
   if last.page == page and last.put_in is not none { return last.put_in }
@@ -160,6 +165,8 @@ pub fn History.steps(self) -> List<Step> {
     step.take_out == @outgoing(step.page) and step.put_in != step.take_out
   }
 
+  claim every step in result { @may_hold(step.page, step.take_out) }
+
   // No page in the packet has since been replaced or removed.
   claim every step in result {
     if step.put_in is some(release) {
@@ -182,6 +189,13 @@ pub fn History.steps(self) -> List<Step> {
       step.cents == 0
     } else {
       newest_change(@changes, step.page)?.cents_per_page == step.cents
+    }
+  }
+
+  // What the firm lacks only because of a loss has been shipped before.
+  prove every page: Label {
+    if @held_without_losses(page) is some(release) {
+      @held(page) == release or @was_shipped(page, release)
     }
   }
 

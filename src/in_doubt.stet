@@ -3,7 +3,7 @@
 // The routes give `History.steps` only a part of a binder's history, which packets.stet picks out
 // in SQL. A Ledger is the whole of it, with a method for each write that the database allows. The
 // server never makes one. It's here for the proofs, and packets.tests compares one with the SQL.
-import ./catch_up { History, Sent, Step, after_following, filed }
+import ./catch_up { History, Sent, Step, after_following, filed, may_be_filed, stray }
 import ./pages { Change, Edit, Label, PagePrice, edition, newest_change }
 
 pub type Ledger {
@@ -28,6 +28,12 @@ pub type Ledger {
       is_paid_for(@history, page, release)
     }
   }
+  // Once the current edition of a page has arrived, no later parcel touches that page.
+  claim every page: Label {
+    if edition(@history.changes, page) is some(release) {
+      is_left_alone(@history.edition_at_start(page), @history.sent, page, release)
+    }
+  }
 
 spec fn has_no_ties(changes: [Change]) -> Bool {
   every one in changes {
@@ -42,6 +48,22 @@ spec fn is_paid_for(history: History, page: Label, release: Int) -> Bool {
   history.was_shipped(page, release)
     or (history.edition_at_start(page) == release
       and not history.sent.any(step => step.page == page))
+}
+
+// The binder began with this edition, or it was in a parcel that isn't lost.
+spec fn has_arrived(at_start: Int?, sent: [Sent], page: Label, release: Int) -> Bool {
+  at_start == release or any step in sent {
+    step.page == page and step.put_in == release and not step.is_lost
+  }
+}
+
+spec fn is_left_alone(at_start: Int?, sent: [Sent], page: Label, release: Int) -> Bool {
+  every at, step in sent {
+    step.page != page
+      or (at_start != release and every earlier in 0..at {
+        sent[earlier].page != page or sent[earlier].put_in != release or sent[earlier].is_lost
+      })
+  }
 }
 
 // This is what `packets.pages_in_doubt` asks in SQL.
@@ -141,6 +163,14 @@ pub fn Ledger.steps_from(self, part: History) -> List<Step> {
   claim every step in result { is_called_for(@history, step) }
   claim every page: Label { result.count(step => step.page == page) <= 1 }
 
+  // A current page is enclosed just if it has never arrived, whatever removals have been shipped.
+  claim every page: Label {
+    if edition(@history.changes, page) is some(release) {
+      result.any(step => step.page == page)
+        != has_arrived(@history.edition_at_start(page), @history.sent, page, release)
+    }
+  }
+
   // Losses make no difference to the charges. A firm pays for each current page that was printed
   // since its last shipment, and for no other.
   claim every step in result {
@@ -161,6 +191,31 @@ pub fn Ledger.steps_from(self, part: History) -> List<Step> {
 
   prove every page: Label { reads_the_same(part, @history, @shipped_through, page) } by {
     part_reads_the_same(part, @history, @shipped_through, page)
+  }
+
+  prove every page: Label {
+    if edition(@history.changes, page) is some(release) {
+      (@history.held(page) == release)
+        == has_arrived(@history.edition_at_start(page), @history.sent, page, release)
+    }
+  } by {
+    if edition(@history.changes, page) is some(release) {
+      stays_filed(@history.edition_at_start(page), @history.sent, page, release)
+    }
+  }
+
+  prove every page: Label {
+    if @history.outgoing(page) == edition(@history.changes, page) {
+      every found: Int? {
+        not @history.may_hold(page, found) or found == @history.held(page)
+      }
+    }
+  } by {
+    if edition(@history.changes, page) is some(release) {
+      stays_filed(@history.edition_at_start(page), @history.sent, page, release)
+    } else {
+      stays_empty(@history.edition_at_start(page), @history.sent, page)
+    }
   }
 
   part.steps()
@@ -263,12 +318,15 @@ pub fn Ledger.lose_step(edit self, at: Int) {
 spec fn reads_the_same(part: History, whole: History, shipped_through: Int, page: Label) -> Bool {
   if is_in_doubt(whole, shipped_through, page) {
     part.held(page) == whole.held(page)
+      and stray(part.sent, page) == stray(whole.sent, page)
       and newest_change(part.changes, page) == newest_change(whole.changes, page)
       and every release: Int {
         part.was_shipped(page, release) == whole.was_shipped(page, release)
       }
   } else {
-    part.held(page) is none and edition(part.changes, page) is none
+    part.held(page) is none
+      and stray(part.sent, page) is none
+      and edition(part.changes, page) is none
   }
 }
 
@@ -278,6 +336,8 @@ proof fn part_reads_the_same(part: History, whole: History, shipped_through: Int
 
   filed_by_page(part.edition_at_start(page), part.sent, page)
   filed_by_page(whole.edition_at_start(page), whole.sent, page)
+  stray_by_page(part.sent, page)
+  stray_by_page(whole.sent, page)
   if is_in_doubt(whole, shipped_through, page) {
     same_newest(part.changes, whole.changes, page)
     same_newest(
@@ -297,6 +357,32 @@ proof fn same_newest(a: [Change], b: [Change], page: Label) {
 
 proof fn filed_by_page(at_start: Int?, sent: [Sent], page: Label) {
   claim filed(at_start, sent, page) == filed(at_start, sent_at(sent, page), page)
+}
+
+proof fn stray_by_page(sent: [Sent], page: Label) {
+  claim stray(sent, page) == stray(sent_at(sent, page), page)
+}
+
+proof fn stays_filed(at_start: Int?, sent: [Sent], page: Label, release: Int) {
+  require is_left_alone(at_start, sent, page, release)
+  claim (filed(at_start, sent, page) == release) == has_arrived(at_start, sent, page, release)
+  claim if has_arrived(at_start, sent, page, release) {
+    every found: Int? {
+      not may_be_filed(at_start, sent, page, found) or found == release
+    }
+  }
+
+  if not sent.is_empty() { stays_filed(at_start, sent[..sent.size - 1], page, release) }
+}
+
+proof fn stays_empty(at_start: Int?, sent: [Sent], page: Label) {
+  claim if filed(at_start, sent, page) is none and stray(sent, page) is none {
+    every found: Int? {
+      not may_be_filed(at_start, sent, page, found) or found is none
+    }
+  }
+
+  if not sent.is_empty() { stays_empty(at_start, sent[..sent.size - 1], page) }
 }
 
 proof fn filed_after(at_start: Int?, sent: [Sent], steps: [Step], page: Label) {
