@@ -111,6 +111,23 @@ def largest_releases():
     assert invoice(orders[0]) == MOST_CHANGES * HIGHEST_PRICE
 
 
+def withdrawn_after_loss():
+    volume = call("POST", "/volumes", {"title": "Repealed"})["id"]
+    pages = [f"{'1-' * 13}{n:06}" for n in range(MOST_CHANGES)]
+    release(volume, 1, "add", pages, 10)
+    order = new_order(volume, 0)
+    call("POST", f"/shipments/{ship(order)['id']}/loss", {})
+    release(volume, 2, "remove", pages, 10)
+    assert call("GET", f"/owed?volume_id={volume}")["items"][0]["removals"] == MOST_CHANGES
+
+    parcel = ship(order)
+    assert (parcel["page_count"], parcel["cents"]) == (0, 0)
+    sheet = call("GET", f"/shipments/{parcel['id']}/sheet")
+    assert sheet.splitlines()[-MOST_CHANGES:] == [f"Remove   page {page}" for page in pages]
+    assert call("GET", f"/orders/{order['id']}/packet")["steps"] == []
+    assert invoice(order) == MOST_CHANGES * 10
+
+
 def warehouse_rush():
     volume = call("POST", "/volumes", {"title": "Tax"})["id"]
     pages = [f"{n // 50 + 1}-{n % 50 + 1}" for n in range(2000)]
@@ -161,4 +178,4 @@ def run(*scenes):
 
 
 if __name__ == "__main__":
-    run(new_volume, largest_releases, warehouse_rush, long_history)
+    run(new_volume, largest_releases, withdrawn_after_loss, warehouse_rush, long_history)
