@@ -1,20 +1,7 @@
 # Notes
 
 ## Open questions
-- **Is a lost parcel billed at all?** SPEC.md says that its pages are never billed *again*. So the
-  first charge stands, whether or not it has been invoiced, and the replacements are free.
-- **What if a lost page is replaced by a later release before it's sent again?** The firm gets only
-  the new page, and pays for it, since it would have been owed that page without the loss. A loss
-  never makes a firm's bill larger or smaller. There's no credit for the page that it never got.
-- **How are pages priced?** SPEC.md doesn't say. Each release has a price per page, in cents. A firm
-  that skips a page because it was replaced doesn't pay for it.
-- **Does a paused order get its lost pages?** Not until it's resumed, since a packet has to bring the
-  whole binder up to date. They stay owed and free, but the rest of that packet is charged.
-- **May a firm know how busy the publisher is?** Orders, shipments and invoices are numbered across
-  all firms, so the gaps in a firm's own ids count the others'. They don't say whose, or for what.
-- **What if an order's `start_release` turns out to be wrong after its first shipment?** It can't be
-  changed, and the order can't be withdrawn. If it was too high, the pages that the firm lacks aren't
-  sent until a release replaces them. The only way to start again is a new account for the firm.
+None.
 
 ## Rules that must always hold
 1. Following a packet's instructions leaves exactly the current pages in my binder, whether I filed
@@ -24,7 +11,7 @@
 4. I'm never billed twice for anything: a page is charged once, and a charge is on one invoice.
 5. What's recorded as shipped to me is what the warehouse packed, under a standing order of mine.
 6. No other firm sees or changes my orders, shipments or invoices.
-7. Taking out what a lost parcel may have left changes neither the pages that I'm sent nor what I pay.
+7. Removing what a lost parcel may have left changes neither the pages that I'm sent nor what I pay.
 
 ## Other rules
 - A page's label has 1 to 32 letters, digits, dots and hyphens, and case matters. The numbers in it
@@ -45,10 +32,21 @@
 - A lost parcel may have been filed all the same. So a packet also removes each page that isn't
   current, was enclosed in a lost parcel, and since the last such parcel has had no step in one that
   isn't lost. Its `take_out` is the edition in that last lost parcel, unless the page was to be
-  removed anyway. It's a removal like any other, and each sheet says to go on if the page isn't there.
-- A loss is final. If the parcel turns up, the firm throws it away, as each sheet says.
-- Each sheet says never to file a packet after one with a higher number, but to throw it away and
-  report it lost.
+  removed anyway. It's a removal like any other. Each sheet says to go on if the page isn't there.
+- A loss is final. If the parcel turns up, the firm throws it away, as each sheet says. The firm
+  also throws away a packet that comes after it has filed a higher number, and reports it lost.
 - A sheet has the volume's title on one line, with a space for each line break or control character.
 - A shipment can be billed as soon as it's recorded. An invoice takes all of a firm's unbilled
   charges, and is final. Payments, credits, tax and postage are outside this service.
+
+### Decided by the owner
+- A lost parcel's first charge stands, whether or not it has been invoiced. Its pages go again free.
+- A new edition is owed because of its release, so it's charged, even if it replaces a lost page.
+  There's no credit for the page that never came.
+- Each release sets a price per page, in cents. A firm doesn't pay for a page that it skips.
+- A paused order gets its lost pages once it's resumed. They stay free, and the rest of that packet
+  is charged.
+- Ids of orders, shipments and invoices are numbered across all firms, so the gaps in a firm's own
+  ids count the others'.
+- An order's `start_release` is final after its first shipment. If it was wrong, the only way to
+  start again is a new account for the firm.

@@ -3,8 +3,8 @@
 A legal publisher's HTTP service, on Postgres. Editors enter releases, firms hold standing orders,
 and the warehouse records shipments and lost parcels. However many releases a firm has missed, the
 service works out one packet, with one set of filing instructions, that brings its binder up to
-date. Staff see what each firm is owed and what can be billed. NOTES.md has the open questions and
-the finer rules.
+date. Staff see what each firm is owed and what can be billed. NOTES.md has the finer rules and
+the owner's decisions.
 
 ## Running it
 It needs Postgres 14 or later. This starts it on 127.0.0.1:8080, with a development database:
@@ -84,7 +84,11 @@ A proof can't see what a SQL statement does, so each of these stops where a row 
 For any history of releases and parcels that the calculation is given (src/catch_up.stet and
 src/pages.stet):
 - Following a packet's steps leaves exactly the current pages in the binder, taking it that the firm
-  filed every parcel that isn't recorded as lost. No step is needless, and no page is listed twice.
+  filed just the parcels that aren't recorded as lost.
+- A packet also removes each page that isn't current, was enclosed in a lost parcel, and since the
+  last such parcel has had no step in one that isn't lost.
+- No page is listed twice, and no step is needless: each changes what's in the binder, or what a
+  lost parcel may have left there.
 - A packet never includes a page that has since been replaced or removed.
 - A page is free if that edition of it was shipped before, and so is any that the firm would have
   but for a lost parcel. Every other page costs its release's price.
@@ -94,7 +98,11 @@ src/pages.stet):
 The routes give the calculation only the pages *in doubt*: those that a release has changed since
 the order's last shipment, or its start, and those that were in a lost parcel. For any sequence of
 releases, shipments and losses, in a model of the saved history (src/in_doubt.stet):
-- Every other page is already current in the binder, and leaving those out changes no step.
+- Following a packet's steps leaves exactly the current pages, whether the firm filed all, some or
+  none of each lost parcel, so long as it filed the others, and nothing out of turn.
+- A current page is enclosed exactly when the binder didn't start with that edition and no parcel
+  that isn't lost has held it. So shipping a removal changes no page that's sent.
+- Every page that isn't in doubt is already current, and leaving those out changes no step.
 - At most two changes to a page are read, and leaving out the rest changes no step.
 - A packet charges for just the current pages that were printed since that shipment or start,
   whichever parcels were lost.
@@ -131,8 +139,9 @@ The database doesn't check that a new shipment's steps are the ones that were ow
 Apart from the jobs named above: what's shown as owed and billable, what an invoice takes, the order
 in which pages are listed, and who may see and do what.
 - src/model.tests compares generated histories with a model of firms who file real binders from the
-  printed sheets. The longest have two firms, two volumes, six pages and 100 events, which include
-  pauses, withdrawals and packets that have gone stale.
+  printed sheets, and who may have filed any part of a lost parcel. The longest have two firms, two
+  volumes, six pages and 100 events, which include pauses, withdrawals and packets that have gone
+  stale. In others, parcels arrive in any order, and a clerk does as each sheet's heading says.
 - src/packets.tests compares the history that SQL reads with the one that the proofs are about. It
   also counts the rows that Postgres reads for a packet, with fresh and stale statistics.
 - src/main.tests tries each route as the wrong firm and in the wrong role, and injects races,
