@@ -103,7 +103,7 @@ pub spec fn History.was_shipped(self, page: Label, release: Int) -> Bool {
 // ## The packet
 
 // Returns the edition that the binder holds of each of its pages.
-fn History.binder(self) -> Map<Label, Int> {
+pub fn History.binder(self) -> Map<Label, Int> {
   claim every page: Label { result.get(page) == @held(page) }
 
   at_start = pages.pages_after(@changes.filter(change => change.release <= @start_release))

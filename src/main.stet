@@ -12,6 +12,7 @@ import server/http
 import ./access
 import ./accounts
 import ./billing
+import ./checks
 import ./database
 import ./orders
 import ./owed
@@ -26,6 +27,7 @@ fn add_routes(edit router: http.Router<Text>) {
   orders.add_routes(edit router)
   packets.add_routes(edit router)
   shipments.add_routes(edit router)
+  checks.add_routes(edit router)
   billing.add_routes(edit router)
   owed.add_routes(edit router)
   sheets.add_routes(edit router)

@@ -76,6 +76,7 @@ test "each route keeps firms apart" {
     [
       :shared("GET /volumes/*"),  // The catalog is the same for everyone.
       :shared_input("POST /orders", "volume_id"),
+      :shared_input("GET /orders/:id/binder", "after_packet"),  // Every order has a packet 1.
     ],
     read_rows: test_db.rows,
   )

@@ -77,6 +77,15 @@ fn code_for(order_id: Int, number: Int, steps: [Step]) -> Text {
   codec.hex(sha256.sha256("{order_id} {number} {json.encode(steps)}")[..8])
 }
 
+// The number of the last packet that was shipped, or 0 if there's none.
+pub fn last_number(edit tx: Tx, user: User, order: Order) -> Int {
+  row.required(
+    tx.one<Int>(
+      "select coalesce(max(number), 0) from {user.shipments()} where order_id = {order.id}"
+    )
+  )
+}
+
 pub fn next_for(edit tx: Tx, user: User, order: Order) -> Packet {
   // The packet has just the steps for the history that was read, and its totals are theirs.
   claim if succeeds {
@@ -92,11 +101,7 @@ pub fn next_for(edit tx: Tx, user: User, order: Order) -> Packet {
   }
 
   steps = history_of(edit tx, user, order).steps()
-  number = row.required(
-    tx.one<Int>(
-      "select coalesce(max(number), 0) + 1 from {user.shipments()} where order_id = {order.id}"
-    )
-  )
+  number = last_number(edit tx, user, order) + 1
 
   Packet {
     order_id: order.id,

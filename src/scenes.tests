@@ -66,10 +66,11 @@ pub fn items_at(reply: Reply, list: Str, show: fn(Str) -> Text) -> List<Text> {
 }
 
 // Each is written as "page@release".
-pub fn current_pages(volume: Int) -> List<Text> {
-  reply = admin().get("/volumes/{volume}/pages")
-  items_at(reply, "pages", at => "{reply.text_at("{at}.page")}@{reply.int_at("{at}.release")}")
+pub fn pages_in(reply: Reply) -> List<Text> {
+  items_at(reply, "pages", at => "{reply.text_at("{at}.page")}@{reply.json_at("{at}.release")}")
 }
+
+pub fn current_pages(volume: Int) -> List<Text> { pages_in(admin().get("/volumes/{volume}/pages")) }
 
 pub fn order_as(by: TestClient, subscriber: Int, volume: Int, start_release: Int) -> Reply {
   ids = json.object().put("subscriber_id", subscriber).put("volume_id", volume)
@@ -87,6 +88,11 @@ pub fn first_order(name: Str = "Ames") -> Binder {
 }
 
 pub fn Binder.packet(self) -> Reply { @firm.client.get("/orders/{@order}/packet") }
+
+pub fn Binder.checklist(self, after_packet: Int? = none) -> List<Text> {
+  query = if after_packet is some(number) { "?after_packet={number}" } else { "" }
+  pages_in(@firm.client.get("/orders/{@order}/binder{query}"))
+}
 
 // Each is written as "page: edition out>edition in, cents", where 0 is no edition.
 pub fn steps_in(reply: Reply) -> List<Text> {

@@ -94,6 +94,11 @@ fn list_releases(_: User, edit tx: Tx, id: Int, paging: owned.Wanted<100>) -> Pa
 
 // ## Pages
 
+// Every page that the volume has ever had.
+pub fn all_labels(edit tx: Tx, id: Int) -> List<Label> {
+  tx.all<Label>("select distinct page from {access.page_changes()} where volume_id = {id}")
+}
+
 // The last change to each of these pages, up to and including the release `through`.
 //
 // `lateral` makes Postgres look each page up by the key. With `page = any(…)` it may compare every
@@ -118,7 +123,7 @@ data Checklist is Json { latest_release: Int, pages: List<CurrentPage> }
 // What an up-to-date binder holds, in filing order.
 fn list_pages(_: User, edit tx: Tx, id: Int) -> Checklist {
   volume = find(edit tx, id)
-  labels = tx.all<Label>("select distinct page from {access.page_changes()} where volume_id = {id}")
+  labels = all_labels(edit tx, id)
   current = pages.pages_after(last_changes(edit tx, id, labels, through: volume.latest_release))
   var listed = current.map((page, change) => CurrentPage { page, release: change.release })
   listed.sort_by(entry => pages.filing_key(entry.page))
