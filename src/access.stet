@@ -205,6 +205,35 @@ pub fn Warehouse.shipped_steps(self) -> sql.Writable<ShippedSteps, sql.Everyone>
   ShippedSteps.rows()
 }
 
+// ## Checks
+
+pub type Checks {}
+Checks is tables.Shared { name = "binder_check" }
+
+pub type CheckedPages {}
+CheckedPages is tables.Shared { name = "checked_page" }
+
+fn User.reachable_checks(self) -> sql.Writable<Checks, sql.Everyone> {
+  all = Checks.rows()
+  if @role is not :subscriber { return all }
+  all.restrict_to("order_id in (select id from {@orders()})")
+}
+
+fn User.reachable_checked_pages(self) -> sql.Writable<CheckedPages, sql.Everyone> {
+  all = CheckedPages.rows()
+  if @role is not :subscriber { return all }
+  all.restrict_to("order_id in (select id from {@orders()})")
+}
+
+pub fn User.checks(self) -> sql.Rows<Checks> { @reachable_checks().read_only() }
+pub fn Buyer.checks(self) -> sql.Writable<Checks, sql.Everyone> { @user.reachable_checks() }
+
+pub fn User.checked_pages(self) -> sql.Rows<CheckedPages> { @reachable_checked_pages().read_only() }
+
+pub fn Buyer.checked_pages(self) -> sql.Writable<CheckedPages, sql.Everyone> {
+  @user.reachable_checked_pages()
+}
+
 // ## Invoices
 
 pub type Invoices {}

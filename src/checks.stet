@@ -1,10 +1,14 @@
 // A firm compares its binder with the checklist, and reports the pages that differ in a check.
 import error
+import format
 import json { Json }
-import server/db { Tx }
-import server/http
+import sql { Row }
+import server/db { Page, Tx }
+import server/http { Created }
+import server/owned
+import server/row
 import server/verbs { Verbs }
-import ./access { User }
+import ./access { Buyer, User }
 import ./catch_up { History, Sent }
 import ./orders { Order }
 import ./packets
@@ -13,6 +17,11 @@ import ./volumes
 
 pub fn add_routes(edit router: http.Router<Text>) {
   router.query("GET /orders/:id/binder", show_checklist)
+  router.query("GET /orders/:id/checks", list_checks)
+  router.query("GET /checks/:id", show_check)
+  router.with(http.Options { max_body: 2_000_000 }, group => {
+    group.change("POST /orders/:id/checks", record_check)
+  })
 }
 
 // The release that a packet was current through. Packet 0 is the order's start. Fails with 400 if
@@ -61,4 +70,103 @@ fn show_checklist(user: User, edit tx: Tx, id: Int, place: Place) -> Checklist {
   var listed = binder.map((page, release) => FiledPage { page, release })
   listed.sort_by(entry => pages.filing_key(entry.page))
   Checklist { after_packet, pages: listed }
+}
+
+// ## Checks
+
+// `release` has to be sent even if it's null, since a page that's missing may be charged for.
+data NewEntry is Json { page: Label, release: Int?? }
+type NewEntries = List<NewEntry> where 1 <= it.size <= 10_000
+data NewCheck is Json { after_packet: Int, pages: NewEntries }
+
+// `release` is the edition that was found, or none if the page is missing.
+data Entry is Row { page: Label, release: Int? }
+Entry is Json { writes_null = true }
+
+data Check is Json, Row {
+  id: Int,
+  order_id: Int,
+  after_packet: Int,  // the highest-numbered packet that the firm had filed any of
+  page_count: Int,
+  checked_at: Moment,
+}
+
+data EntryRow is Row { check_id: Int, order_id: Int, after_packet: Int, entry: Entry }
+
+// Fails with 400 if an entry has no `release`, or repeats a page.
+fn read_entries(sent: [NewEntry]) -> List<Entry> {
+  var entries = List<Entry>(), listed = Set<Label>()
+  for at, entry in sent {
+    release = error.check_field("pages[{at}].release", entry.release, "must be a release, or null")
+    if listed.has(entry.page) {
+      fail error.with_field(
+        error.bad_request("is listed twice", code: "page_listed_twice"),
+        "pages[{at}].page",
+      )
+    }
+
+    listed.add(entry.page)
+    entries.push(Entry { page: entry.page, release })
+  }
+
+  entries
+}
+
+// Returns the position of the first entry whose edition hadn't been printed by the release
+// `through`. Any edition will do for a page that's missing, since `least` ignores a null.
+fn first_unprinted(edit tx: Tx, volume_id: Int, entries: [Entry], through: Int) -> Int? {
+  labels = entries.map(entry => copy entry.page)
+  releases = entries.map(entry => entry.release)
+  tx.one<Int>("""
+    select wanted.place - 1
+    from unnest({labels}::text[], {releases}::bigint[]) with ordinality wanted (page, release, place)
+    left join lateral (
+      select found.release from {access.page_changes()} found
+      where found.volume_id = {volume_id} and found.page = wanted.page and found.action <> 'remove'
+        and found.release between coalesce(wanted.release, 1) and least(wanted.release, {through})
+      order by found.release limit 1) printed on true
+    where printed.release is null order by wanted.place limit 1
+    """)
+}
+
+// Nothing is sent from here. The order's next packet puts right whatever was found.
+fn record_check(buyer: Buyer, edit tx: Tx, id: Int, new: NewCheck) -> Created<Check> {
+  order = error.found(tx.find<Order>(buyer.user.orders(), id))
+  through = through_release(edit tx, buyer.user, order, new.after_packet)
+  entries = read_entries(new.pages)
+  if first_unprinted(edit tx, order.volume_id, entries, through) is some(at) {
+    fail error.with_field(
+      error.conflict("hadn't been printed by release {through}", code: "no_such_edition"),
+      "pages[{at}]",
+    )
+  }
+
+  saved = row.required(tx.execute_one<Check>("""
+    insert into {buyer.checks()} (order_id, after_packet, page_count)
+    values ({order.id}, {new.after_packet}, {entries.size}) returning *
+    """))
+
+  rows = entries.map(entry => EntryRow {
+    check_id: saved.id,
+    order_id: order.id,
+    after_packet: new.after_packet,
+    entry,
+  })
+
+  _ = tx.insert_all(buyer.checked_pages(), rows)
+  Created(saved)
+}
+
+fn list_checks(user: User, edit tx: Tx, id: Int, paging: owned.Wanted<100>) -> Page<Check> {
+  _ = error.found(tx.find<Order>(user.orders(), id))
+  tx.page<Check>(user.checks().where("order_id = {id}"), "id", paging.page())
+}
+
+data Contents is Json { summary: format.Flat<Check>, pages: List<Entry> }
+
+fn show_check(user: User, edit tx: Tx, id: Int) -> Contents {
+  summary = error.found(tx.find<Check>(user.checks(), id))
+  var entries = tx.all<Entry>("select * from {user.checked_pages()} where check_id = {id}")
+  entries.sort_by(entry => pages.filing_key(entry.page))
+  Contents { summary: format.Flat(summary), pages: entries }
 }

@@ -1,5 +1,6 @@
 import keys
 import server/scenarios
+import server/test_db
 import ./scenes { Binder, add_account, admin, enter_release, lose, test_keys, with_server }
 
 with scenarios
@@ -56,5 +57,110 @@ test "a checklist is for a packet that has been shipped, and for those who may r
     for (role, status) in [("subscriber", 404), ("editor", 200), ("warehouse", 200)] {
       expect add_account(role, role).client.get(path).status() == status
     }
+  })
+}
+
+// ## Recording a check
+
+fn Binder.check_count(self) -> Int {
+  @firm.client.get("/orders/{@order}/checks").int_at("items.size")
+}
+
+test "checks are listed oldest first, and each shows its pages in filing order" {
+  with_server(() => {
+    tax = after_first_packet()
+    _ = (enter_release(tax.volume, 3, "+1-10"), tax.ship("T2"))
+    first = tax.send_check(2, "1-10@3 1-3@null 1-2@1")
+    summary = `{"id":1,"order_id":1,"after_packet":2,"page_count":3,"checked_at":`
+      + first.json_at("checked_at")
+    expect first.status() == 201 and first.body == summary + "}"
+
+    second = tax.send_check(0, "1-1@null", by: admin())
+    listed = tax.firm.client.get("/orders/{tax.order}/checks")
+    expect listed.json_at("items") == "[{first.body},{second.body}]"
+
+    shown = tax.firm.client.get("/checks/1")
+    expect shown.body.starts_with(summary + `,"pages":[`)
+    expect scenes.pages_in(shown) == ["1-2@1", "1-3@null", "1-10@3"]
+  })
+}
+
+test "a check that's malformed is a 400, and saves nothing" {
+  with_server(() => {
+    tax = after_first_packet()
+    for packet in [-1, 2] { expect tax.send_check(packet, "1-1@2").status() == 400 }
+    for found in ["", "1/1@1", "1-1@1.5"] { expect tax.send_check(1, found).status() == 400 }
+    for body in [
+      `{"pages":[{"page":"1-1","release":2}]}`,
+      `{"after_packet":null,"pages":[{"page":"1-1","release":2}]}`,
+      `{"after_packet":1,"pages":[{"page":"1-1"}]}`,
+    ] {
+      expect tax.firm.client.post("/orders/{tax.order}/checks", body).status() == 400
+    }
+
+    for found in ["1-1@2 1-3@1 1-1@2", "1-1@null 1-9@null 1-1@1"] {
+      twice = tax.send_check(1, found)
+      expect twice.status() == 400 and twice.text_at("code") == "page_listed_twice"
+      expect twice.text_at("field") == "pages[2].page"
+    }
+
+    expect tax.check_count() == 0
+  })
+}
+
+test "a check names only editions that had been printed by its packet" {
+  with_server(() => {
+    tax = after_first_packet()
+    _ = enter_release(tax.volume, 3, "~1-1 +1-5")
+    _ = enter_release(scenes.add_volume("Torts"), 1, "+1-9")
+    for (packet, found) in [
+      (0, "1-1@2"),
+      (0, "1-4@null"),
+      (1, "1-2@2"),
+      (1, "1-9@null"),
+      (1, "1-1@3"),
+      (1, "1-5@null"),
+      (1, "1-4@1"),
+      (1, "1-1@0"),
+      (1, "1-1@-1"),
+      (1, "1-1@{Int.max_value()}"),
+    ] {
+      refused = tax.send_check(packet, "1-3@1 {found} 1-0@1")
+      expect refused.status() == 409 and refused.text_at("code") == "no_such_edition"
+      expect refused.text_at("field") == "pages[1]"
+    }
+
+    expect tax.check_count() == 0
+    expect tax.send_check(1, "1-1@1 1-2@null 1-3@null 1-4@2").status() == 201
+  })
+}
+
+test "the firm or the office sends a check, and whoever may read the order reads it" {
+  with_server(() => {
+    tax = after_first_packet()
+    callers = [("warehouse", 403, 200), ("editor", 403, 200), ("subscriber", 404, 404)]
+    clients = callers.map(caller => add_account(caller.0, caller.0).client)
+    for at, (_, status, _) in callers {
+      expect tax.send_check(1, "1-1@1", by: clients[at]).status() == status
+    }
+
+    expect tax.check_count() == 0
+    _ = admin().patch("/orders/{tax.order}", `{"is_active":false}`)
+    id = tax.send_check(1, "1-1@1").int_at("id")
+    for at, (_, _, status) in callers {
+      expect clients[at].get("/checks/{id}").status() == status
+      expect clients[at].get("/orders/{tax.order}/checks").status() == status
+    }
+  })
+}
+
+test "an order with no shipments can be withdrawn, and its checks go with it" {
+  with_server(() => {
+    (tax, other) = (scenes.first_order(), scenes.first_order("Boyd"))
+    id = tax.send_check(0, "1@null 2@1").int_at("id")
+    _ = other.send_check(0, "3@null")
+    expect tax.firm.client.delete("/orders/{tax.order}").status() == 204
+    expect admin().get("/checks/{id}").status() == 404 and other.check_count() == 1
+    expect test_db.rows("select page from checked_page") == [["3"]]
   })
 }

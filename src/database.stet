@@ -289,5 +289,29 @@ pub Migrations is db.Schema {
           add constraint admin_has_no_stored_token check (id <> 1 or token_hash is null)
         """,
     ).ignorable(),
+
+    // A page's row repeats its check's order and place, so that one index finds what still counts.
+    db.step(
+      "create_binder_check",
+      """
+        create table binder_check (
+          id bigserial primary key,
+          order_id bigint not null references standing_order on delete cascade,
+          after_packet bigint not null check (after_packet >= 0),
+          page_count bigint not null check (page_count >= 1),
+          checked_at timestamptz not null default now(),
+          unique (order_id, id, after_packet));
+        create table checked_page (
+          check_id bigint not null,
+          order_id bigint not null,
+          after_packet bigint not null,
+          page text not null,
+          release bigint,
+          primary key (check_id, page),
+          foreign key (order_id, check_id, after_packet)
+            references binder_check (order_id, id, after_packet) on delete cascade);
+        create index checked_page_by_place on checked_page (order_id, page, after_packet, check_id)
+        """,
+    ),
   ]
 }

@@ -10,7 +10,8 @@ import ./scenes { add_account, admin, enter_release, first_order, steps_in, test
 with scenarios
 with Keys, keys.KeyChecks = test_keys()
 
-// A firm with an invoice, a lost parcel, an unbilled shipment, pages owed, and an unused order.
+// A firm with an invoice, a lost parcel, an unbilled shipment, two checks, pages owed, and an
+// unused order.
 fn set_up_firm(name: Str) -> Customer {
   tax = first_order(name)
   _ = enter_release(tax.volume, 2, "~1 -2")
@@ -19,7 +20,8 @@ fn set_up_firm(name: Str) -> Customer {
   _ = (tax.ship("{name}-2"), enter_release(tax.volume, 4, "+4"))
   _ = scenes.order_as(tax.firm.client, tax.firm.id, scenes.add_volume("Torts"), 0)
   _ = scenes.add_volume("Trusts")
-  for list in ["/volumes", "/owed"] {
+  _ = (tax.send_check(1, "1@1"), tax.send_check(2, "2@1 3@null"))
+  for list in ["/volumes", "/owed", "/orders/{tax.order}/checks"] {
     _ = tax.firm.client.get("{list}?after={tax.firm.client.get("{list}?limit=1").text_at("next")}")
   }
 

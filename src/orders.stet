@@ -72,7 +72,8 @@ fn pause_or_resume(buyer: Buyer, edit tx: Tx, id: Int, wanted: Activity) -> Orde
   )
 }
 
-// For an order that was placed by mistake. Once it has a shipment, its history has to stay.
+// For an order that was placed by mistake, and its checks go with it. Once it has a shipment, its
+// history has to stay.
 fn withdraw_order(buyer: Buyer, edit tx: Tx, id: Int) {
   if tx.one<Int>("select id from {buyer.user.shipments()} where order_id = {id} limit 1")
       is not none {

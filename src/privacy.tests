@@ -72,6 +72,22 @@ test "a firm can't tell which volume another has ordered" {
   })
 }
 
+// A check's id counts all firms' checks too, so the secret is what it found.
+test "a firm can't tell what another has found in its binder" {
+  set_time_limit(5m)
+  two_worlds.run(with_server, worlds => {
+    (ames, boyd) = two_firms()
+    _ = worlds.secretly_either(
+      owner: ames.firm.client,
+      outsiders: [boyd.firm.client, anonymous()],
+      () => ames.send_check(1, "1@null 2@1"),
+      () => ames.send_check(0, "3@null"),
+    )
+
+    try_to_withdraw(boyd, ames.order)
+  })
+}
+
 test "a firm that repeats another's idempotency key isn't sent that firm's reply" {
   with_server(() => {
     (ames, boyd, volume) = (add_account("Ames"), add_account("Boyd"), scenes.add_volume("Tax"))

@@ -94,6 +94,17 @@ pub fn Binder.checklist(self, after_packet: Int? = none) -> List<Text> {
   pages_in(@firm.client.get("/orders/{@order}/binder{query}"))
 }
 
+// The pages are written as in "1@2 3@null", which finds page 1 from release 2, and 3 missing.
+pub fn Binder.send_check(self, after_packet: Int, found: Str, by: TestClient? = none) -> Reply {
+  entries = found.words().map(word => {
+    (page, release) = word.cut('@')
+    "\{\"page\":\"{page}\",\"release\":{release else panic("{word} has no release")}}"
+  })
+
+  body = "\{\"after_packet\":{after_packet},\"pages\":[{entries.join(",")}]}"
+  (by else @firm.client).post("/orders/{@order}/checks", body)
+}
+
 // Each is written as "page: edition out>edition in, cents", where 0 is no edition.
 pub fn steps_in(reply: Reply) -> List<Text> {
   items_at(reply, "steps", at => {
