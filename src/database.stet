@@ -313,5 +313,33 @@ pub Migrations is db.Schema {
         create index checked_page_by_place on checked_page (order_id, page, after_packet, check_id)
         """,
     ),
+
+    // Packets are worked out from the checks too, so a check only goes when its order is withdrawn.
+    db_rules.on_update("check_is_final", "binder_check", "false"),
+    db_rules.on_delete(
+      "check_is_kept",
+      "binder_check",
+      "not exists (select from standing_order where standing_order.id = old.order_id)",
+    ),
+    db_rules.on_update("checked_page_is_final", "checked_page", "false"),
+    db_rules.on_delete(
+      "checked_page_is_kept",
+      "checked_page",
+      "not exists (select from binder_check where binder_check.id = old.check_id)",
+    ),
+    db_rules.always(
+      "check_adds_up",
+      "binder_check",
+      "page_count = (select count(*) from checked_page where check_id = binder_check.id)",
+    ),
+    // A check at a later place would overrule packets that haven't been shipped yet.
+    db_rules.on_insert(
+      "check_follows_a_packet",
+      "binder_check",
+      """
+        new.after_packet = 0 or exists (select from shipment
+          where shipment.order_id = new.order_id and shipment.number = new.after_packet)
+        """,
+    ),
   ]
 }

@@ -223,6 +223,38 @@ test "the database refuses to add a charge to an invoice that has been issued" {
   })
 }
 
+// Returns the writes that record check 1, which finds page 3 missing.
+fn binder_check(after_packet: Int = 3, page_count: Int = 1) -> List<sql.Statement> {
+  [
+    "insert into binder_check values (1, 1, {after_packet}, {page_count})",
+    "insert into checked_page values (1, 1, {after_packet}, '3', null)",
+  ]
+}
+
+test "the database refuses a check that's after no packet, or lacks some of its pages" {
+  with_server(() => {
+    set_up()
+    expect is_refused_by("check_follows_a_packet", binder_check(after_packet: 4))
+    expect is_refused_by("check_adds_up", binder_check(page_count: 2))
+    expect refusal(binder_check()) is none
+  })
+}
+
+test "the database refuses to change, drop or add to a check" {
+  with_server(() => {
+    set_up()
+    expect refusal(binder_check()) is none
+    expect is_refused_by("check_is_final", ["update binder_check set checked_at = now()"])
+    expect is_refused_by("check_is_kept", ["delete from binder_check"])
+    expect is_refused_by("checked_page_is_final", ["update checked_page set release = 1"])
+    expect refusal(["truncate binder_check cascade"]) is not none  // This refusal names no rule.
+
+    another_page: sql.Statement = "insert into checked_page values (1, 1, 3, '1', null)"
+    expect is_refused_by("check_adds_up", [copy another_page])
+    expect is_refused_by("checked_page_is_kept", ["delete from checked_page", another_page])
+  })
+}
+
 test "the database drops a token that was stored for the admin, and refuses another" {
   before_the_rule = Migrations.steps[..33]
   inserts: List<Sql> = [
