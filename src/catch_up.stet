@@ -3,19 +3,25 @@
 // A binder needn't match any release, since a parcel can be lost while a later one arrives. So the
 // packet is worked out page by page, from what the binder holds and what's current. A parcel that's
 // recorded as lost may have been filed all the same, so its withdrawn pages are taken out too.
+// A firm may also report what it really holds, in a check that overrules all that came before it.
 import json { Json }
 import sql { Row }
 import ./pages { Change, Label, PagePrice, edition, newest_change }
 
 // One step of a packet that has been shipped. `put_in` is none if it only took a page out.
-pub data Sent { page: Label, put_in: Int?, is_lost: Bool }
+pub data Sent { packet: Int, page: Label, put_in: Int?, is_lost: Bool }
 pub Sent is Row
+
+// What a check found at one page. `release` is none if the page was missing.
+pub data Finding { after_packet: Int, page: Label, release: Int? }
+pub Finding is Row
 
 // What has happened to one binder. in_doubt.stet says which parts a packet can do without.
 pub data History {
   changes: List<Change>,  // by all of the volume's releases
-  start_release: Int,     // The binder began up to date with this one. It began empty if that's 0.
-  sent: List<Sent>,       // in the order that it was shipped
+  start_release: Int,  // The binder began up to date with this one. It began empty if that's 0.
+  sent: List<Sent>,  // in the order that it was shipped
+  findings: List<Finding>,  // in the order that they were received
 }
 
 // One filing instruction. The editions are release numbers, and a step that puts one in stands for
@@ -24,7 +30,7 @@ pub data Step {
   page: Label,
   take_out: Int?,
   put_in: Int?,
-  is_resent: Bool,  // This edition was shipped before, in a parcel that was lost.
+  is_resent: Bool,  // This edition was shipped before, and has to go again.
   cents: PagePrice,
 }
 
@@ -37,49 +43,85 @@ pub spec fn History.edition_at_start(self, page: Label) -> Int? {
   edition(@changes.filter(change => change.release <= @start_release), page)
 }
 
-// What's filed at this page after every parcel that wasn't lost.
-pub spec fn filed(at_start: Int?, sent: [Sent], page: Label) -> Int? {
-  claim result == at_start or any step in sent { step.page == page and step.put_in == result }
+// The finding at this page that follows the highest packet, or the last received of several.
+pub spec fn last_finding(findings: [Finding], page: Label) -> Finding? {
+  claim if result is some(chosen) { chosen.page == page and findings.has(chosen) }
+  claim every finding in findings {
+    if finding.page == page {
+      result is some(chosen) and finding.after_packet <= chosen.after_packet
+    }
+  }
 
-  last = sent.last() else return at_start
-  if last.page == page and not last.is_lost { return last.put_in }
-  filed(at_start, sent[..sent.size - 1], page)
+  last = findings.last() else return none
+  earlier = last_finding(findings[..findings.size - 1], page)
+  if last.page != page { return earlier }
+  if earlier is some(other) and other.after_packet > last.after_packet { earlier } else { last }
 }
 
-pub spec fn History.held(self, page: Label) -> Int? { filed(@edition_at_start(page), @sent, page) }
+// What a page held at its last check. If no check names it, that's what it held at the start, and
+// `checked_after` is none.
+pub spec data Baseline { page: Label, release: Int?, checked_after: Int? }
+
+pub spec fn History.baseline(self, page: Label) -> Baseline {
+  if last_finding(@findings, page) is some(finding) {
+    Baseline { page, release: finding.release, checked_after: finding.after_packet }
+  } else {
+    Baseline { page, release: @edition_at_start(page), checked_after: none }
+  }
+}
+
+// The step is at this page, and no check has overruled it.
+pub spec fn counts(step: Sent, base: Baseline) -> Bool {
+  step.page == base.page and not (base.checked_after is some(packet) and step.packet <= packet)
+}
+
+// What's filed at this page after every parcel that wasn't lost.
+pub spec fn filed(base: Baseline, sent: [Sent]) -> Int? {
+  claim result == base.release or any step in sent { counts(step, base) and step.put_in == result }
+
+  last = sent.last() else return base.release
+  if counts(last, base) and not last.is_lost { return last.put_in }
+  filed(base, sent[..sent.size - 1])
+}
+
+pub spec fn History.held(self, page: Label) -> Int? { filed(@baseline(page), @sent) }
 
 // Whether `found` could really be at this page. The firm may have followed each step of a lost
-// parcel, skipped it, or only taken out the page that was there.
-pub spec fn may_be_filed(at_start: Int?, sent: [Sent], page: Label, found: Int?) -> Bool {
-  claim if found == filed(at_start, sent, page) { result }
-  claim if found is not none and found == stray(sent, page) { result }
+// parcel, skipped it, or only taken out the page that was there. If a check found the very edition
+// that the step puts in, that last mishap takes another check.
+pub spec fn may_be_filed(base: Baseline, sent: [Sent], found: Int?) -> Bool {
+  claim if found == filed(base, sent) { result }
+  claim if found is not none and found == stray(base, sent) { result }
 
-  last = sent.last() else return found == at_start
-  if last.page == page and not last.is_lost { return found == last.put_in }
-  (last.page == page and (found == last.put_in or found is none))
-    or may_be_filed(at_start, sent[..sent.size - 1], page, found)
+  last = sent.last() else return found == base.release
+  if counts(last, base) and not last.is_lost { return found == last.put_in }
+  is_confirmed = base.checked_after is not none and base.release == last.put_in
+  (counts(last, base) and (found == last.put_in or (found is none and not is_confirmed)))
+    or may_be_filed(base, sent[..sent.size - 1], found)
 }
 
 pub spec fn History.may_hold(self, page: Label, found: Int?) -> Bool {
-  may_be_filed(@edition_at_start(page), @sent, page, found)
+  may_be_filed(@baseline(page), @sent, found)
 }
 
-// The edition in the last lost parcel that enclosed this page, unless the page has since had a step
-// in one that isn't lost.
-pub spec fn stray(sent: [Sent], page: Label) -> Int? {
-  claim result is none or any step in sent { step.page == page and step.is_lost }
+// The edition in the last lost parcel that enclosed this page, unless the page has since been
+// checked, or had a step in one that isn't lost.
+pub spec fn stray(base: Baseline, sent: [Sent]) -> Int? {
+  claim result is none or any step in sent { step.page == base.page and step.is_lost }
 
   last = try sent.last()
-  if last.page == page and not last.is_lost { return none }
-  if last.page == page and last.put_in is not none { return last.put_in }
-  stray(sent[..sent.size - 1], page)
+  if counts(last, base) and not last.is_lost { return none }
+  if counts(last, base) and last.put_in is not none { return last.put_in }
+  stray(base, sent[..sent.size - 1])
 }
+
+pub spec fn History.stray_at(self, page: Label) -> Int? { stray(@baseline(page), @sent) }
 
 // The edition that a step at this page takes out. A stray counts only if there'd be no step without
 // it, and the page isn't current.
 pub spec fn History.outgoing(self, page: Label) -> Int? {
   if @held(page) is none and edition(@changes, page) is none {
-    stray(@sent, page)
+    @stray_at(page)
   } else {
     @held(page)
   }
@@ -87,7 +129,8 @@ pub spec fn History.outgoing(self, page: Label) -> Int? {
 
 // What would be filed at this page if every parcel had arrived.
 spec fn History.held_without_losses(self, page: Label) -> Int? {
-  last = @sent.last_where(step => step.page == page) else return @edition_at_start(page)
+  base = @baseline(page)
+  last = @sent.last_where(step => counts(step, base)) else return base.release
   last.put_in
 }
 
@@ -102,6 +145,28 @@ pub spec fn History.was_shipped(self, page: Label, release: Int) -> Bool {
 
 // ## The packet
 
+// Returns the finding that still counts at each page that has been checked.
+fn History.checked(self) -> Map<Label, Finding> {
+  claim every page: Label { result.get(page) == last_finding(@findings, page) }
+
+  var checked = Map<Label, Finding>()
+  for at, finding in @findings {
+    invariant every page: Label { checked.get(page) == last_finding(@findings[..at], page) }
+
+    if checked.get(finding.page) is some(other) and other.after_packet > finding.after_packet {
+      continue
+    }
+
+    checked[finding.page] = finding
+  }
+
+  checked
+}
+
+fn is_overruled(step: Sent, checked: Map<Label, Finding>) -> Bool {
+  checked.get(step.page) is some(finding) and step.packet <= finding.after_packet
+}
+
 // Returns the edition that the binder holds of each of its pages.
 pub fn History.binder(self) -> Map<Label, Int> {
   claim every page: Label { result.get(page) == @held(page) }
@@ -110,12 +175,18 @@ pub fn History.binder(self) -> Map<Label, Int> {
   var binder = Map<Label, Int>()
   for page, change in at_start { binder[page] = change.release }
 
-  for at, step in @sent {
-    invariant every page: Label {
-      binder.get(page) == filed(@edition_at_start(page), @sent[..at], page)
+  checked = @checked()
+  for page, finding in checked {
+    match finding.release {
+      some(release) => binder[page] = release
+      none => _ = binder.swap_remove(page)
     }
+  }
 
-    if step.is_lost { continue }
+  for at, step in @sent {
+    invariant every page: Label { binder.get(page) == filed(@baseline(page), @sent[..at]) }
+
+    if step.is_lost or is_overruled(step, checked) { continue }
     match step.put_in {
       some(release) => binder[step.page] = release
       none => _ = binder.swap_remove(step.page)
@@ -127,12 +198,14 @@ pub fn History.binder(self) -> Map<Label, Int> {
 
 // Returns the editions that lost parcels may have left in the binder.
 fn History.strays(self) -> Map<Label, Int> {
-  claim every page: Label { result.get(page) == stray(@sent, page) }
+  claim every page: Label { result.get(page) == @stray_at(page) }
 
+  checked = @checked()
   var strays = Map<Label, Int>()
   for at, step in @sent {
-    invariant every page: Label { strays.get(page) == stray(@sent[..at], page) }
+    invariant every page: Label { strays.get(page) == stray(@baseline(page), @sent[..at]) }
 
+    if is_overruled(step, checked) { continue }
     if not step.is_lost {
       _ = strays.swap_remove(step.page)
     } else if step.put_in is some(release) {
@@ -152,7 +225,7 @@ pub fn History.steps(self) -> List<Step> {
 
   // They also take out each withdrawn page that a lost parcel may have left.
   claim every page: Label {
-    if edition(@changes, page) is none and stray(@sent, page) is not none {
+    if edition(@changes, page) is none and @stray_at(page) is not none {
       result.any(step => step.page == page and step.put_in is none)
     }
   }

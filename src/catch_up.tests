@@ -8,14 +8,15 @@ fn change(release: Int, action: Action, page: Label) -> Change {
 // Release 1 has pages 1, 2 and 3, and the binder starts with those.
 fn binder_at_first_release(later: [Change]) -> History {
   first = [change(1, :add, "1"), change(1, :add, "2"), change(1, :add, "3")]
-  var history = History { changes: copy first[..], start_release: 1, sent: [] }
+  var history = History { changes: copy first[..], start_release: 1, sent: [], findings: [] }
   history.changes.extend(later)
   history
 }
 
 fn History.ship(edit self, is_lost: Bool) {
+  packet = (@sent.last()?.packet else 0) + 1
   for step in @steps() {
-    @sent.push(Sent { page: step.page, put_in: step.put_in, is_lost })
+    @sent.push(Sent { packet, page: step.page, put_in: step.put_in, is_lost })
   }
 }
 
@@ -25,7 +26,7 @@ fn History.shown(self) -> List<Text> {
 }
 
 expect binder_at_first_release([]).steps().is_empty()
-expect History { changes: [], start_release: 0, sent: [] }.steps().is_empty()
+expect History { changes: [], start_release: 0, sent: [], findings: [] }.steps().is_empty()
 
 test "missed releases fold into one packet, without the pages that came and went" {
   history = binder_at_first_release([
@@ -69,4 +70,19 @@ test "a loss that comes to light after a later parcel leaves only the gaps to fi
   history.ship(is_lost: false)
   for edit step in history.sent { step.is_lost = step.put_in == 2 }
   expect history.shown() == ["2: 1>2, 0"]
+}
+
+test "the check after the highest packet counts, and of two there, the last one received" {
+  var history = binder_at_first_release([change(2, :replace, "1")])
+  history.ship(is_lost: false)
+  for (after_packet, release, steps) in [
+    (0, none, ""),
+    (1, some(1), "1: 1>2, 0"),
+    (0, none, "1: 1>2, 0"),
+    (1, none, "1: 0>2, 0"),
+    (1, some(2), ""),
+  ] {
+    history.findings.push(Finding { after_packet, page: "1", release })
+    expect history.shown().join("; ") == steps
+  }
 }

@@ -51,14 +51,16 @@ fn history_until(edit tx: Tx, user: User, order: Order, packet: Int) -> History 
   labels = volumes.all_labels(edit tx, order.volume_id)
   changes = volumes.last_changes(edit tx, order.volume_id, labels, through: order.start_release)
   sent = tx.all<Sent>("""
-    select distinct on (page) page, put_in, false as is_lost from {user.shipped_steps()}
+    select distinct on (page) shipment_number as packet, page, put_in, false as is_lost
+    from {user.shipped_steps()}
     where order_id = {order.id} and shipment_number <= {packet} and shipment_number not in (
       select number from {user.shipments()} parcel
       where parcel.order_id = {order.id} and parcel.lost_at is not null)
     order by page, shipment_number desc
     """)
 
-  History { changes, start_release: order.start_release, sent }
+  findings = packets.last_findings(edit tx, user, order, through: packet)
+  History { changes, start_release: order.start_release, sent, findings }
 }
 
 fn show_checklist(user: User, edit tx: Tx, id: Int, place: Place) -> Checklist {

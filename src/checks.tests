@@ -1,7 +1,9 @@
 import keys
 import server/scenarios
 import server/test_db
-import ./scenes { Binder, add_account, admin, enter_release, lose, test_keys, with_server }
+import ./scenes {
+  Binder, add_account, admin, enter_release, lose, steps_in, test_keys, with_server,
+}
 
 with scenarios
 with Keys, keys.KeyChecks = test_keys()
@@ -162,5 +164,110 @@ test "an order with no shipments can be withdrawn, and its checks go with it" {
     expect tax.firm.client.delete("/orders/{tax.order}").status() == 204
     expect admin().get("/checks/{id}").status() == 404 and other.check_count() == 1
     expect test_db.rows("select page from checked_page") == [["3"]]
+  })
+}
+
+// ## What a check does to packets
+
+const first_finds: Str = "1-1@1 1-2@1 1-3@null"
+
+test "the next packet puts right what a check found, and charges for a page's first shipment" {
+  with_server(() => {
+    tax = after_first_packet()
+    shipped = admin().get("/shipments/1").body
+    expect tax.send_check(1, first_finds).status() == 201
+    expect tax.checklist() == ["1-1@1", "1-2@1", "1-4@2"]
+    expect tax.checklist(0) == ["1-1@1", "1-2@1", "1-3@1"]
+    expect steps_in(tax.packet()) == ["1-1: 1>2, 0", "1-2: 1>0, 0", "1-3: 0>1, 10"]
+    expect scenes.owed_in(admin().get("/owed")) == ["{tax.order} 1 1 1 10"]
+    expect admin().get("/shipments/1").body == shipped
+
+    sheet = admin().get("/shipments/{tax.ship("T2").int_at("id")}/sheet").body
+    expect sheet.lines().last_items(3) == [
+      "Replace  page 1-1, enclosed from release 2 (sent again, no charge)",
+      "Remove   page 1-2",
+      "Add      page 1-3, enclosed from release 1",
+    ]
+  })
+}
+
+test "a check that's repeated sends nothing twice, and a page that goes missing again is free" {
+  with_server(() => {
+    tax = after_first_packet()
+    _ = (tax.send_check(1, first_finds), tax.ship("T2"))
+    expect tax.send_check(1, first_finds).status() == 201
+    expect steps_in(tax.packet()).is_empty()
+    expect tax.checklist() == ["1-1@2", "1-3@1", "1-4@2"]
+
+    _ = tax.send_check(2, "1-3@null")
+    expect tax.packet().json_at("steps")
+      == `[{"page":"1-3","take_out":null,"put_in":1,"is_resent":true,"cents":0}]`
+    expect tax.check_count() == 3 and scenes.billable(admin()) == ["Ames 50"]
+  })
+}
+
+test "if the packet for a check is lost, it's owed again free" {
+  with_server(() => {
+    tax = after_first_packet()
+    _ = tax.send_check(1, first_finds)
+    _ = lose(tax.ship("T2").int_at("id"))
+    expect steps_in(tax.packet()) == ["1-1: 1>2, 0", "1-2: 1>0, 0", "1-3: 0>1, 0"]
+  })
+}
+
+test "a page that's already on its way isn't sent twice, and is owed again if that's lost" {
+  with_server(() => {
+    tax = after_first_packet()
+    _ = tax.send_check(0, "1-1@null 1-3@null")
+    expect steps_in(tax.packet()) == ["1-3: 0>1, 10"]
+    _ = lose(1)
+    expect steps_in(tax.packet()) == ["1-1: 0>2, 0", "1-2: 1>0, 0", "1-3: 0>1, 10", "1-4: 0>2, 0"]
+  })
+}
+
+test "a check overrules what a lost parcel may have left, whenever the loss is recorded" {
+  is_lost_first = each(true, false)
+  with_server(() => {
+    tax = after_first_packet()
+    _ = enter_release(tax.volume, 3, "-1-4")
+    if is_lost_first {
+      _ = lose(1)
+      expect steps_in(tax.packet()) == ["1-1: 1>2, 0", "1-2: 1>0, 0", "1-4: 2>0, 0"]
+    }
+
+    _ = (tax.send_check(1, "1-1@2 1-4@null"), lose(1))
+    expect steps_in(tax.packet()) == ["1-2: 1>0, 0"]
+  })
+}
+
+test "a packet that was packed before a check is stale" {
+  with_server(() => {
+    tax = after_first_packet()
+    _ = enter_release(tax.volume, 3, "~1-1")
+    packed = tax.packet()
+    expect steps_in(packed) == ["1-1: 2>3, 30"]
+    _ = tax.send_check(1, "1-1@null 1-4@null")
+    expect tax.ship_packed("T2", packed.text_at("code")).text_at("code") == "stale_packet"
+    expect steps_in(tax.packet()) == ["1-1: 0>3, 30", "1-4: 0>2, 0"]
+  })
+}
+
+test "a later lost parcel isn't made up for if following it would have changed nothing" {
+  with_server(() => {
+    tax = after_first_packet()
+    _ = lose(1)
+    _ = lose(tax.ship("T2").int_at("id"))
+    expect tax.send_check(1, "1-1@2 1-4@2 1-2@null").status() == 201
+    expect steps_in(tax.packet()).is_empty()
+  })
+}
+
+test "a check mends a binder whose start_release was too high, at each release's price" {
+  with_server(() => {
+    (volume, firm) = (after_first_packet().volume, add_account("Boyd"))
+    order = scenes.order_as(firm.client, firm.id, volume, 2).int_at("id")
+    tax = Binder { firm, volume, order }
+    _ = tax.send_check(0, "1-1@1 1-2@1 1-4@null")
+    expect steps_in(tax.packet()) == ["1-1: 1>2, 20", "1-2: 1>0, 0", "1-4: 0>2, 20"]
   })
 }

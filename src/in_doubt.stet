@@ -3,17 +3,21 @@
 // The routes give `History.steps` only a part of a binder's history, which packets.stet picks out
 // in SQL. A Ledger is the whole of it, with a method for each write that the database allows. The
 // server never makes one. It's here for the proofs, and packets.tests compares one with the SQL.
-import ./catch_up { History, Sent, Step, after_following, filed, may_be_filed, stray }
+import ./catch_up {
+  Baseline, History, Sent, Step, after_following, counts, filed, may_be_filed, stray,
+}
 import ./pages { Change, Edit, Label, PagePrice, edition, newest_change }
 
 pub type Ledger {
-  history: History = History { changes: [], start_release: 0, sent: [] },
+  history: History = History { changes: [], start_release: 0, sent: [], findings: [] },
   latest_release: Int = 0,
+  last_packet: Int = 0,
   shipped_through: Int = 0,  // the last shipment's release, or else the order's first
 }
   claim 0 <= @history.start_release <= @shipped_through <= @latest_release
   claim every change in @history.changes { change.release <= @latest_release }
   claim has_no_ties(@history.changes)
+  claim @history.findings.is_empty()
   // A page that isn't in doubt is current in the binder.
   claim every page: Label {
     is_in_doubt(@history, @shipped_through, page)
@@ -31,7 +35,7 @@ pub type Ledger {
   // Once the current edition of a page has arrived, no later parcel touches that page.
   claim every page: Label {
     if edition(@history.changes, page) is some(release) {
-      is_left_alone(@history.edition_at_start(page), @history.sent, page, release)
+      is_left_alone(@history.baseline(page), @history.sent, release)
     }
   }
 
@@ -51,17 +55,17 @@ spec fn is_paid_for(history: History, page: Label, release: Int) -> Bool {
 }
 
 // The binder began with this edition, or it was in a parcel that isn't lost.
-spec fn has_arrived(at_start: Int?, sent: [Sent], page: Label, release: Int) -> Bool {
-  at_start == release or any step in sent {
-    step.page == page and step.put_in == release and not step.is_lost
+spec fn has_arrived(base: Baseline, sent: [Sent], release: Int) -> Bool {
+  base.release == release or any step in sent {
+    counts(step, base) and step.put_in == release and not step.is_lost
   }
 }
 
-spec fn is_left_alone(at_start: Int?, sent: [Sent], page: Label, release: Int) -> Bool {
+spec fn is_left_alone(base: Baseline, sent: [Sent], release: Int) -> Bool {
   every at, step in sent {
-    step.page != page
-      or (at_start != release and every earlier in 0..at {
-        sent[earlier].page != page or sent[earlier].put_in != release or sent[earlier].is_lost
+    not counts(step, base)
+      or (base.release != release and every earlier in 0..at {
+        not counts(sent[earlier], base) or sent[earlier].put_in != release or sent[earlier].is_lost
       })
   }
 }
@@ -87,6 +91,7 @@ spec fn sent_at(sent: [Sent], page: Label) -> [Sent] { sent.filter(step => step.
 // Only each page's own shipments have to be in order, since SQL returns the rest in any order.
 spec fn is_part_in_doubt(part: History, whole: History, shipped_through: Int) -> Bool {
   part.start_release == whole.start_release
+    and part.findings.is_empty()
     and (every change: Change {
       part.changes.has(change)
         == (whole.changes.has(change)
@@ -138,6 +143,7 @@ pub fn Ledger.part_in_doubt(self) -> History {
     ),
     start_release: @history.start_release,
     sent: @history.sent.filter(step => is_in_doubt(@history, @shipped_through, step.page)),
+    findings: [],
   }
 }
 
@@ -167,7 +173,7 @@ pub fn Ledger.steps_from(self, part: History) -> List<Step> {
   claim every page: Label {
     if edition(@history.changes, page) is some(release) {
       result.any(step => step.page == page)
-        != has_arrived(@history.edition_at_start(page), @history.sent, page, release)
+        != has_arrived(@history.baseline(page), @history.sent, release)
     }
   }
 
@@ -196,11 +202,11 @@ pub fn Ledger.steps_from(self, part: History) -> List<Step> {
   prove every page: Label {
     if edition(@history.changes, page) is some(release) {
       (@history.held(page) == release)
-        == has_arrived(@history.edition_at_start(page), @history.sent, page, release)
+        == has_arrived(@history.baseline(page), @history.sent, release)
     }
   } by {
     if edition(@history.changes, page) is some(release) {
-      stays_filed(@history.edition_at_start(page), @history.sent, page, release)
+      stays_filed(@history.baseline(page), @history.sent, release)
     }
   }
 
@@ -212,9 +218,9 @@ pub fn Ledger.steps_from(self, part: History) -> List<Step> {
     }
   } by {
     if edition(@history.changes, page) is some(release) {
-      stays_filed(@history.edition_at_start(page), @history.sent, page, release)
+      stays_filed(@history.baseline(page), @history.sent, release)
     } else {
-      stays_empty(@history.edition_at_start(page), @history.sent, page)
+      stays_empty(@history.baseline(page), @history.sent)
     }
   }
 
@@ -256,6 +262,7 @@ pub fn Ledger.place_order(edit self, start_release: Int) {
 
   @history.start_release = start_release
   @history.sent.clear()
+  @last_packet = 0
   @shipped_through = start_release
 
   prove every page: Label {
@@ -271,6 +278,10 @@ pub fn Ledger.place_order(edit self, start_release: Int) {
   }
 }
 
+fn as_sent(step: Step, packet: Int) -> Sent {
+  Sent { packet, page: step.page, put_in: step.put_in, is_lost: false }
+}
+
 // Ships the packet that's worked out from the pages in doubt, and returns its steps.
 pub fn Ledger.ship(edit self) -> List<Step> {
   // The binder is then up to date at every page.
@@ -280,18 +291,15 @@ pub fn Ledger.ship(edit self) -> List<Step> {
   steps = @steps_from(@part_in_doubt())
   if steps.is_empty() { return steps }
 
-  @history.sent.extend(steps.map(step => Sent {
-    page: step.page,
-    put_in: step.put_in,
-    is_lost: false,
-  }))
-
+  packet = @last_packet + 1
+  @history.sent.extend(steps.map(step => as_sent(step, packet)))
+  @last_packet = packet
   @shipped_through = @latest_release
 
   prove every page: Label {
     @history.held(page) == after_following(steps, page, before.held(page))
   } by {
-    filed_after(before.edition_at_start(page), before.sent, steps, page)
+    filed_after(before.baseline(page), before.sent, steps, packet)
   }
 
   steps
@@ -308,8 +316,8 @@ pub fn Ledger.lose_step(edit self, at: Int) {
   prove every page: Label {
     if page != before.sent[at].page { @history.held(page) == before.held(page) }
   } by {
-    filed_by_page(before.edition_at_start(page), before.sent, page)
-    filed_by_page(before.edition_at_start(page), @history.sent, page)
+    filed_by_page(before.baseline(page), before.sent)
+    filed_by_page(before.baseline(page), @history.sent)
   }
 }
 
@@ -318,15 +326,13 @@ pub fn Ledger.lose_step(edit self, at: Int) {
 spec fn reads_the_same(part: History, whole: History, shipped_through: Int, page: Label) -> Bool {
   if is_in_doubt(whole, shipped_through, page) {
     part.held(page) == whole.held(page)
-      and stray(part.sent, page) == stray(whole.sent, page)
+      and part.stray_at(page) == whole.stray_at(page)
       and newest_change(part.changes, page) == newest_change(whole.changes, page)
       and every release: Int {
         part.was_shipped(page, release) == whole.was_shipped(page, release)
       }
   } else {
-    part.held(page) is none
-      and stray(part.sent, page) is none
-      and edition(part.changes, page) is none
+    part.held(page) is none and part.stray_at(page) is none and edition(part.changes, page) is none
   }
 }
 
@@ -334,10 +340,10 @@ proof fn part_reads_the_same(part: History, whole: History, shipped_through: Int
   require is_part_in_doubt(part, whole, shipped_through), has_no_ties(whole.changes)
   claim reads_the_same(part, whole, shipped_through, page)
 
-  filed_by_page(part.edition_at_start(page), part.sent, page)
-  filed_by_page(whole.edition_at_start(page), whole.sent, page)
-  stray_by_page(part.sent, page)
-  stray_by_page(whole.sent, page)
+  filed_by_page(part.baseline(page), part.sent)
+  filed_by_page(whole.baseline(page), whole.sent)
+  stray_by_page(part.baseline(page), part.sent)
+  stray_by_page(whole.baseline(page), whole.sent)
   if is_in_doubt(whole, shipped_through, page) {
     same_newest(part.changes, whole.changes, page)
     same_newest(
@@ -355,40 +361,34 @@ proof fn same_newest(a: [Change], b: [Change], page: Label) {
   claim newest_change(a, page) == newest_change(b, page)
 }
 
-proof fn filed_by_page(at_start: Int?, sent: [Sent], page: Label) {
-  claim filed(at_start, sent, page) == filed(at_start, sent_at(sent, page), page)
+proof fn filed_by_page(base: Baseline, sent: [Sent]) {
+  claim filed(base, sent) == filed(base, sent_at(sent, base.page))
 }
 
-proof fn stray_by_page(sent: [Sent], page: Label) {
-  claim stray(sent, page) == stray(sent_at(sent, page), page)
+proof fn stray_by_page(base: Baseline, sent: [Sent]) {
+  claim stray(base, sent) == stray(base, sent_at(sent, base.page))
 }
 
-proof fn stays_filed(at_start: Int?, sent: [Sent], page: Label, release: Int) {
-  require is_left_alone(at_start, sent, page, release)
-  claim (filed(at_start, sent, page) == release) == has_arrived(at_start, sent, page, release)
-  claim if has_arrived(at_start, sent, page, release) {
-    every found: Int? {
-      not may_be_filed(at_start, sent, page, found) or found == release
-    }
+proof fn stays_filed(base: Baseline, sent: [Sent], release: Int) {
+  require is_left_alone(base, sent, release)
+  claim (filed(base, sent) == release) == has_arrived(base, sent, release)
+  claim if has_arrived(base, sent, release) {
+    every found: Int? { not may_be_filed(base, sent, found) or found == release }
   }
 
-  if not sent.is_empty() { stays_filed(at_start, sent[..sent.size - 1], page, release) }
+  if not sent.is_empty() { stays_filed(base, sent[..sent.size - 1], release) }
 }
 
-proof fn stays_empty(at_start: Int?, sent: [Sent], page: Label) {
-  claim if filed(at_start, sent, page) is none and stray(sent, page) is none {
-    every found: Int? {
-      not may_be_filed(at_start, sent, page, found) or found is none
-    }
+proof fn stays_empty(base: Baseline, sent: [Sent]) {
+  claim if filed(base, sent) is none and stray(base, sent) is none {
+    every found: Int? { not may_be_filed(base, sent, found) or found is none }
   }
 
-  if not sent.is_empty() { stays_empty(at_start, sent[..sent.size - 1], page) }
+  if not sent.is_empty() { stays_empty(base, sent[..sent.size - 1]) }
 }
 
-proof fn filed_after(at_start: Int?, sent: [Sent], steps: [Step], page: Label) {
-  claim filed(
-    at_start,
-    sent + steps.map(step => Sent { page: step.page, put_in: step.put_in, is_lost: false }),
-    page,
-  ) == after_following(steps, page, filed(at_start, sent, page))
+proof fn filed_after(base: Baseline, sent: [Sent], steps: [Step], packet: Int) {
+  require not (base.checked_after is some(earlier) and packet <= earlier)
+  claim filed(base, sent + steps.map(step => as_sent(step, packet)))
+    == after_following(steps, base.page, filed(base, sent))
 }

@@ -13,7 +13,7 @@ pub fn add_routes(edit router: http.Router<Text>) { router.query("GET /owed", li
 data Owed is Json {
   order: Order,
   new_pages: Int,
-  resent_pages: Int,  // owed because of a lost parcel, and so free
+  resent_pages: Int,  // shipped before, and so free
   removals: Int,
   cents: Int,  // what can be billed once the packet is shipped
 }

@@ -8,7 +8,7 @@ import server/http
 import server/row
 import server/verbs { Verbs }
 import ./access { User }
-import ./catch_up { History, Sent, Step }
+import ./catch_up { Finding, History, Sent, Step }
 import ./orders { Order }
 import ./pages { Label }
 import ./volumes
@@ -27,10 +27,20 @@ pub data Packet is Json {
   steps: List<Step>,
 }
 
+// The finding that counts at each page, among the checks that follow packets up to `through`. The
+// pages are in reverse, so that Postgres can read them from the index checked_page_by_place.
+pub fn last_findings(edit tx: Tx, user: User, order: Order, through: Int) -> List<Finding> {
+  tx.all<Finding>("""
+    select distinct on (page) after_packet, page, release from {user.checked_pages()}
+    where order_id = {order.id} and after_packet <= {through}
+    order by page desc, after_packet desc, check_id desc
+    """)
+}
+
 // The order's last packet left its binder current, and it began so. A page can only have gone out
-// of date since then if a later release changed it, or if it was in a parcel that's lost.
-// in_doubt.stet proves that, so a change to these queries needs the same change there.
-fn pages_in_doubt(edit tx: Tx, user: User, order: Order) -> List<Label> {
+// of date since then if a later release changed it, it was in a parcel that's lost, or a check
+// names it. in_doubt.stet proves that, so a change to these queries needs the same change there.
+fn pages_in_doubt(edit tx: Tx, user: User, order: Order, checked: [Label]) -> List<Label> {
   shipped_through = tx.one<Int>("""
     select through_release from {user.shipments()} where order_id = {order.id}
     order by number desc limit 1
@@ -46,20 +56,24 @@ fn pages_in_doubt(edit tx: Tx, user: User, order: Order) -> List<Label> {
     select step.page from {user.shipments()} parcel join {user.shipped_steps()} step
       on step.order_id = parcel.order_id and step.shipment_number = parcel.number
     where parcel.order_id = {order.id} and parcel.lost_at is not null
+    union
+    select unnest({checked}::text[])
     """)
 }
 
 // Each page's step depends on that page's history alone, so the settled pages are left out. Of its
-// changes, only two count: the last before the order began, and the last since.
+// changes, only two count: the last before the order began, and the last since. Of its findings,
+// only one does.
 fn history_of(edit tx: Tx, user: User, order: Order) -> History {
-  in_doubt = pages_in_doubt(edit tx, user, order)
+  findings = last_findings(edit tx, user, order, through: Int.max_value())
+  in_doubt = pages_in_doubt(edit tx, user, order, findings.map(finding => copy finding.page))
   at_start = volumes.last_changes(edit tx, order.volume_id, in_doubt, through: order.start_release)
   newest = volumes.last_changes(edit tx, order.volume_id, in_doubt, through: Int.max_value())
   changes = at_start + newest.filter(change => change.release > order.start_release)
 
   // `lateral` with `offset 0` makes Postgres look each page up by the index.
   sent = tx.all<Sent>("""
-    select step.page, step.put_in, step.shipment_number in (
+    select step.shipment_number as packet, step.page, step.put_in, step.shipment_number in (
       select number from {user.shipments()} parcel
       where parcel.order_id = {order.id} and parcel.lost_at is not null) as is_lost
     from unnest({in_doubt}::text[]) wanted (page)
@@ -69,7 +83,7 @@ fn history_of(edit tx: Tx, user: User, order: Order) -> History {
     order by step.shipment_number
     """)
 
-  History { changes, start_release: order.start_release, sent }
+  History { changes, start_release: order.start_release, sent, findings }
 }
 
 // Any change to the packet, as by a release while it's being packed, gives it another code.

@@ -62,6 +62,7 @@ fn by_page(history: History) -> History {
     changes: history.changes.sorted_by(change => (change.page[..], change.release)),
     start_release: history.start_release,
     sent: history.sent.sorted_by(step => step.page[..]),
+    findings: history.findings.sorted_by(finding => finding.page[..]),
   }
 }
 
