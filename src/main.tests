@@ -117,6 +117,58 @@ test "a release, a loss, a shipment and an invoice may all happen at once" {
   })
 }
 
+test "a firm and the office may send checks while a packet is being shipped" {
+  with_server(() => {
+    tax = first_order()
+    _ = enter_release(tax.volume, 2, "~1")
+    code = tax.packet().text_at("code")
+
+    starts_with = each(0..3)
+    statuses = tasks.map_index(3, i => match (i + starts_with) % 3 {
+      0 => tax.send_check(0, "1@null 2@null").status()
+      1 => tax.send_check(0, "2@null 3@null", by: admin()).status()
+      else => tax.ship_packed("T1", code).status()
+    })
+
+    is_shipped = admin().get("/shipments").int_at("items.size") == 1
+    expect statuses.sorted() == [201, 201, if is_shipped { 201 } else { 409 }]
+    owed = steps_in(tax.packet()).join("; ")
+    expect owed == (if is_shipped { "" } else { "1: 0>2, 20; " }) + "2: 0>1, 10; 3: 0>1, 10"
+    _ = tax.ship("T2")
+    expect scenes.billable(admin()) == ["Ames 40"]
+  })
+}
+
+test "a check that's sent as its order is withdrawn is refused, or goes with it" {
+  with_server(() => {
+    tax = first_order()
+    check_at = each(0, 1)
+    statuses = tasks.map_index(2, i => {
+      if i == check_at {
+        tax.send_check(0, "1@null").status()
+      } else {
+        admin().delete("/orders/{tax.order}").status()
+      }
+    })
+
+    expect statuses[check_at] is 201 | 404 and statuses[1 - check_at] == 204
+    expect test_db.rows("select id from binder_check").is_empty()
+  })
+}
+
+test "whatever fails, a retry saves a check once, with all of its pages" {
+  set_time_limit(5m)
+  with_server(() => {
+    tax = first_order()
+    clerk = tax.firm.client.with_header("idempotency-key", "check")
+    simulate(() => { _ = tax.send_check(0, "1@null 2@null", by: clerk) })
+
+    expect tax.send_check(0, "1@null 2@null", by: clerk).status() == 201
+    expect admin().get("/orders/{tax.order}/checks").int_at("items.size") == 1
+    expect steps_in(tax.packet()) == ["1: 0>1, 10", "2: 0>1, 10"]
+  })
+}
+
 test "whatever fails, a retry ships once and bills once" {
   set_time_limit(5m)
   with_server(() => {

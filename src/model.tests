@@ -14,6 +14,7 @@ const labels: List<Text> = ["2-9", "2-10", "2-10.1", "10", "NULL", "null"]
 
 type Fate = untouched | printed | dropped
 type Nth = Int where 0 <= it <= 2
+type Sight = unchecked | missing | found(Nth)  // the page as it was this many releases earlier
 
 // Each happens to one firm and one volume.
 type Event =
@@ -24,13 +25,15 @@ type Event =
   | pack
   | ship_what_was_packed
   | ship
-  | lose(Nth)  // counting back from the last parcel
+  | lose(Nth)                 // counting back from the last parcel
+  | report(Nth, List<Sight>)  // a check of the first few labels, counting back from the last parcel
   | invoice
 
 type Pages = Map<Text, Int>  // the release that printed each page
 
 data Instruction { page: Text, put_in: Int? }
-data Parcel { id: Int, instructions: List<Instruction>, is_lost: Bool = false }
+data Parcel { id: Int, through: Int, instructions: List<Instruction>, is_lost: Bool = false }
+data Report { after_packet: Int, found: List<Instruction> }
 data Packed { code: Text, number: Int, steps: Text }
 
 data Volume { id: Int, after_release: List<Pages> = [Map()] }
@@ -38,8 +41,10 @@ data Firm { name: Text, account: Account, twins_bill: Int = 0, invoiced: Int = 0
 
 data Order {
   server: scenes.Binder,
+  start_release: Int,
   at_start: Pages,
   parcels: List<Parcel> = [],
+  reports: List<Report> = [],
   is_paused: Bool = false,
   packed: Packed? = none,
 
@@ -51,6 +56,8 @@ data Order {
 data Model { firms: List<Firm>, volumes: List<Volume>, orders: Map<(Int, Int), Order> = Map() }
 
 // ## Volumes
+
+fn listed(pages: Pages) -> List<Text> { labels.filter_map(page => "{page}@{try pages.get(page)}") }
 
 fn Volume.latest(self) -> Int { @after_release.size - 1 }
 fn Volume.pages(self) -> Pages { @after_release[@latest()] }
@@ -71,7 +78,7 @@ fn Volume.release(edit self, fates: [Fate]) {
 
   if changes.is_empty() { return }
   expect enter_release(@id, number, changes).status() == 201
-  expect scenes.current_pages(@id) == labels.filter_map(page => "{page}@{try pages.get(page)}")
+  expect scenes.current_pages(@id) == listed(pages)
   @after_release.push(pages)
 }
 
@@ -84,25 +91,38 @@ fn follow(edit binder: Pages, instructions: [Instruction]) {
   }
 }
 
+// Makes the binder what the checks after this packet found it to be.
+fn Order.correct(self, edit binder: Pages, packet: Int) {
+  for report in @reports {
+    if report.after_packet == packet { follow(edit binder, report.found) }
+  }
+}
+
 // This is the binder if the firm filed nothing from a lost parcel.
-fn Order.binder(self) -> Pages {
+fn Order.binder_after(self, packet: Int) -> Pages {
   var binder = copy @at_start
-  for parcel in @parcels {
+  @correct(edit binder, 0)
+  for at, parcel in @parcels[..packet] {
     if not parcel.is_lost { follow(edit binder, parcel.instructions) }
+    @correct(edit binder, at + 1)
   }
 
   binder
 }
 
+fn Order.binder(self) -> Pages { @binder_after(@parcels.size) }
+
 // Every binder that the firm could have, since it may have filed any part of each lost parcel.
 fn Order.possible_binders(self) -> List<Pages> {
-  var binders: List<Pages> = [@at_start]
-  for parcel in @parcels {
+  var binders: List<Pages> = [@binder_after(0)]
+  for at, parcel in @parcels {
     for instruction in parcel.instructions {
       skipped: List<Pages> = if parcel.is_lost { copy binders } else { [] }
       for edit binder in binders { follow(edit binder, [instruction]) }
       for binder in skipped { binders.push_unique(binder) }
     }
+
+    for edit binder in binders { @correct(edit binder, at + 1) }
   }
 
   binders
@@ -120,9 +140,19 @@ fn Order.needs(self, volume: Volume) -> List<Instruction> {
     .map(page => Instruction { page, put_in: current.get(page) })
 }
 
+// The firm was supposed to start with this edition, has reported it gone, and never had it from us.
+fn Order.has_to_buy(self, page: Str, release: Int) -> Bool {
+  @at_start.get(page) == release
+    and @reports.any(report => report.found.any(found => found.page == page))
+    and @binder().get(page) != release
+    and not @was_shipped(Instruction { page, put_in: release })
+}
+
 fn Order.twins_charge(self, volume: Volume) -> Int {
   volume.pages()
-    .map((page, release) => if @twin.get(page) == release { 0 } else { release * 10 })
+    .map((page, release) => {
+      if @twin.get(page) != release or @has_to_buy(page, release) { release * 10 } else { 0 }
+    })
     .sum()
 }
 
@@ -190,10 +220,51 @@ fn Order.ship(edit self, packed: Packed, volume: Volume, edit firm: Firm) {
   instructions = @read_sheet(id, volume)
   expect recorded.json_at("steps") == packed.steps and instructions == instructions_in(recorded)
 
-  @parcels.push(Parcel { id, instructions })
-  expect @possible_binders().all(binder => binder == volume.pages())
   firm.twins_bill += @twins_charge(volume)
+  @parcels.push(Parcel { id, through: volume.latest(), instructions })
+  expect @possible_binders().all(binder => binder == volume.pages())
   @twin = volume.pages()
+}
+
+// ## Checks
+
+fn Order.send(edit self, report: Report, volume: Volume) {
+  through = @parcels.get(report.after_packet - 1)?.through else @start_release
+  so_far = volume.after_release[..through + 1]
+  first_wrong = report.found.find_where(found => not so_far.any(pages => {
+    pages.has(found.page) and (found.put_in is none or pages.get(found.page) == found.put_in)
+  }))
+
+  written = report.found.map(found => "{found.page}@{found.put_in.map(n => "{n}") else "null"}")
+  reply = @server.send_check(report.after_packet, written.join(" "))
+  if first_wrong is some(at) {
+    expect reply.status() == 409 and reply.text_at("field") == "pages[{at}]"
+  } else if report.found.is_empty() {
+    expect reply.status() == 400
+  } else {
+    expect reply.status() == 201
+    @reports.push(report)
+  }
+}
+
+// What's reported needn't be true, or even possible.
+fn Order.report(edit self, back: Nth, sights: [Sight], volume: Volume) {
+  var found = List<Instruction>()
+  for at, sight in sights.first_items(labels.size) {
+    page = labels[at]
+    put_in = match sight {
+      :unchecked => continue
+      :missing => none
+      :found(ago) => volume.after_release[max(volume.latest() - ago, 0)].get(page)
+    }
+
+    found.push(Instruction { page, put_in })
+  }
+
+  @send(Report { after_packet: max(@parcels.size - back, 0), found }, volume)
+  for packet in 0..=@parcels.size {
+    expect @server.checklist(packet) == listed(@binder_after(packet))
+  }
 }
 
 // ## Events
@@ -219,7 +290,7 @@ fn Model.act(edit self, firm_at: Int, volume_at: Int, event: Event) {
       if reply.status() != 201 { return }
       server = scenes.Binder { firm: firm.account, volume: volume.id, order: reply.int_at("id") }
       at_start = volume.after_release[start]
-      @orders[key] = Order { server, at_start, twin: at_start }
+      @orders[key] = Order { server, start_release: start, at_start, twin: at_start }
     }
     :withdraw => if @orders.get(key) is some(order) {
       is_unused = order.parcels.is_empty()
@@ -241,6 +312,9 @@ fn Model.act(edit self, firm_at: Int, volume_at: Int, event: Event) {
       edit parcel = order.parcels.get(order.parcels.size - 1 - back) else return
       expect scenes.lose(parcel.id).status() == 200
       parcel.is_lost = true
+    }
+    :report(back, sights) => if edit @orders.get(key) is some(order) {
+      order.report(back, sights, volume)
     }
     :invoice => {
       reply = admin().post("/invoices", "\{\"subscriber_id\":{firm.account.id}}")
@@ -274,7 +348,7 @@ fn Model.compare(self) {
 // ## One firm and one volume
 
 // With only three pages and these events, releases and parcels often overlap.
-type BusyEvent = release([Fate; 3]) | ship | lose(Nth) | invoice
+type BusyEvent = release([Fate; 3]) | ship | lose(Nth) | report(Nth, [Sight; 3]) | invoice
 type BusyEvents = List<BusyEvent> where it.size <= 14
 
 // The firm orders after the second release.
@@ -289,6 +363,7 @@ fn play(behind: Nth, events: [BusyEvent]) {
         :release(fates) => :release(copy fates[..])
         :ship => :ship
         :lose(back) => :lose(back)
+        :report(back, sights) => :report(back, copy sights[..])
         :invoice => :invoice
       })
 
@@ -330,7 +405,7 @@ test "so it does when old parcels are found to be lost, one after another" {
 
 // Most pages are untouched by a release, so most are left out of the history that a packet reads.
 fn draw_event(edit rng: random.Rng) -> Event {
-  match rng.below(20) {
+  match rng.below(24) {
     0..=3 => :release(labels.map(_ => match rng.below(8) {
       0 | 1 => Fate.printed
       2 => :dropped
@@ -343,6 +418,14 @@ fn draw_event(edit rng: random.Rng) -> Event {
     14 => :pause_or_resume
     15 | 16 => :pack
     17 | 18 => :ship_what_was_packed
+    19..=22 => :report(
+      rng.below(3),
+      labels.map(_ => match rng.below(8) {
+        0 => Sight.missing
+        1 | 2 => :found(rng.below(3))
+        else => :unchecked
+      }),
+    )
     else => :invoice
   }
 }
@@ -361,7 +444,7 @@ test "so do two firms with two volumes each, who also pause, withdraw and order 
       for firm in 0..2 { model.act(firm, volume, :order(rng.below(2))) }
     }
 
-    for _ in 0..100 {
+    for _ in 0..120 {
       model.act(rng.below(2), rng.below(2), draw_event(edit rng))
       model.compare()
     }
@@ -414,6 +497,73 @@ test "a clerk who does as the sheets say ends up with the current pages, however
       model.act(0, 0, :ship)
       clerk.receive(edit model.orders[(0, 0)], edit rng)
       expect clerk.binder == model.volumes[0].pages()
+    }
+  })
+}
+
+// ## A binder that has been through anything
+
+// Any page may go missing, or be swapped for any edition up to the release `through`.
+fn rough_up(edit binder: Pages, volume: Volume, through: Int, edit rng: random.Rng) {
+  for page in labels {
+    if rng.below(3) > 0 { continue }
+    put_in = volume.after_release[rng.below(through + 1)].get(page)
+    follow(edit binder, [Instruction { page, put_in }])
+  }
+}
+
+// Names just the pages that differ from the server's own checklist.
+fn true_report(order: Order, after_packet: Int, binder: Pages) -> Report {
+  (checklist, held) = (order.server.checklist(after_packet), listed(binder))
+  differing = labels.filter(page => {
+    checklist.filter(line => line.cut('@').0 == page)
+      != held.filter(line => line.cut('@').0 == page)
+  })
+
+  Report {
+    after_packet,
+    found: differing.map(page => Instruction { page, put_in: binder.get(page) }),
+  }
+}
+
+test "whatever happened to a binder, a true check and the later packets leave the current pages" (
+  seed: Seed,
+) {
+  set_time_limit(5m)
+  with_server(() => {
+    var rng = random.new(u64(seed)), model = Model.new(["Ames"], 1)
+    model.act(0, 0, :release([:printed, :printed, :printed]))
+    model.act(0, 0, :release([:printed, :dropped, :untouched, :printed]))
+    model.act(0, 0, :order(0))
+    var binder = model.volumes[0].pages()
+
+    for _ in 0..5 {
+      filed = model.orders[(0, 0)].parcels.size
+      through = model.orders[(0, 0)].parcels.last()?.through else 2
+      rough_up(edit binder, model.volumes[0], through, edit rng)
+      report = true_report(model.orders[(0, 0)], filed, binder)
+
+      // The check is slow to reach us, and meanwhile parcels are shipped and lost.
+      arrives_at = rng.below(3)
+      for turn in 0..3 {
+        if turn == arrives_at { model.orders[(0, 0)].send(report, model.volumes[0]) }
+        if rng.below(2) == 0 {
+          model.act(0, 0, :release(labels.map(_ => Fate.all[rng.below(3)])))
+        }
+
+        model.act(0, 0, :ship)
+        if rng.below(2) == 0 { model.act(0, 0, :lose(rng.below(3))) }
+      }
+
+      model.act(0, 0, :ship)
+      for parcel in model.orders[(0, 0)].parcels[filed..] {
+        follow(
+          edit binder,
+          parcel.instructions.filter(_ => not parcel.is_lost or rng.below(2) == 0),
+        )
+      }
+
+      expect binder == model.volumes[0].pages()
     }
   })
 }
