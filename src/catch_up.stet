@@ -146,7 +146,7 @@ pub spec fn History.was_shipped(self, page: Label, release: Int) -> Bool {
 // ## The packet
 
 // Returns the finding that still counts at each page that has been checked.
-fn History.checked(self) -> Map<Label, Finding> {
+pub fn History.checked(self) -> Map<Label, Finding> {
   claim every page: Label { result.get(page) == last_finding(@findings, page) }
 
   var checked = Map<Label, Finding>()

@@ -4,26 +4,41 @@
 // in SQL. A Ledger is the whole of it, with a method for each write that the database allows. The
 // server never makes one. It's here for the proofs, and packets.tests compares one with the SQL.
 import ./catch_up {
-  Baseline, History, Sent, Step, after_following, counts, filed, may_be_filed, stray,
+  Baseline, Finding, History, Sent, Step, after_following, counts, filed, last_finding,
+  may_be_filed, stray,
 }
 import ./pages { Change, Edit, Label, PagePrice, edition, newest_change }
 
 pub type Ledger {
   history: History = History { changes: [], start_release: 0, sent: [], findings: [] },
   latest_release: Int = 0,
-  last_packet: Int = 0,
-  shipped_through: Int = 0,  // the last shipment's release, or else the order's first
+  shipped_through: Int = 0,           // the last shipment's release, or else the order's first
+  through_releases: List<Int> = [0],  // of each packet, by its number. Packet 0 is the start.
 }
   claim 0 <= @history.start_release <= @shipped_through <= @latest_release
   claim every change in @history.changes { change.release <= @latest_release }
   claim has_no_ties(@history.changes)
-  claim @history.findings.is_empty()
+  claim not @through_releases.is_empty() and @through_releases.is_sorted()
+  claim every release in @through_releases { release <= @shipped_through }
+  claim is_in_turn(@history.sent)
+  claim every finding in @history.findings {
+    finding.after_packet < @through_releases.size
+      and not (finding.release is some(release) and release > @shipped_through)
+  }
+  claim every step in @history.sent { 0 < step.packet < @through_releases.size }
+  // Once an edition has been printed, it's all that's sent for that page while it's current.
+  claim every step in @history.sent {
+    if edition(@history.changes, step.page) is some(release)
+        and release <= @through_releases[step.packet] {
+      step.put_in == release
+    }
+  }
   // A page that isn't in doubt is current in the binder.
   claim every page: Label {
     is_in_doubt(@history, @shipped_through, page)
       or @history.held(page) == edition(@history.changes, page)
   }
-  // The current pages that have been paid for are just those from before the last shipment.
+  // The current pages that the firm has been given are just those from before the last shipment.
   claim every step in @history.sent {
     if step.put_in is some(release) { release <= @shipped_through }
   }
@@ -32,7 +47,8 @@ pub type Ledger {
       is_paid_for(@history, page, release)
     }
   }
-  // Once the current edition of a page has arrived, no later parcel touches that page.
+  // Once the current edition of a page has arrived, no later parcel touches that page unless a
+  // check names it.
   claim every page: Label {
     if edition(@history.changes, page) is some(release) {
       is_left_alone(@history.baseline(page), @history.sent, release)
@@ -47,6 +63,12 @@ spec fn has_no_ties(changes: [Change]) -> Bool {
   }
 }
 
+spec fn is_in_turn(sent: [Sent]) -> Bool {
+  every at, step in sent {
+    every earlier in 0..at { sent[earlier].packet <= step.packet }
+  }
+}
+
 // It has been shipped, or else the binder began with it and no parcel has touched it.
 spec fn is_paid_for(history: History, page: Label, release: Int) -> Bool {
   history.was_shipped(page, release)
@@ -54,19 +76,24 @@ spec fn is_paid_for(history: History, page: Label, release: Int) -> Bool {
       and not history.sent.any(step => step.page == page))
 }
 
-// The binder began with this edition, or it was in a parcel that isn't lost.
+// The binder had this edition at its start or last check, or it came since in a parcel that isn't
+// lost.
 spec fn has_arrived(base: Baseline, sent: [Sent], release: Int) -> Bool {
   base.release == release or any step in sent {
     counts(step, base) and step.put_in == release and not step.is_lost
   }
 }
 
+// A check may reach us late, so the edition that it found may have been sent again since.
 spec fn is_left_alone(base: Baseline, sent: [Sent], release: Int) -> Bool {
   every at, step in sent {
     not counts(step, base)
-      or (base.release != release and every earlier in 0..at {
-        not counts(sent[earlier], base) or sent[earlier].put_in != release or sent[earlier].is_lost
-      })
+      or ((base.release != release or (base.checked_after is not none and step.put_in == release))
+        and every earlier in 0..at {
+          not counts(sent[earlier], base)
+            or sent[earlier].put_in != release
+            or sent[earlier].is_lost
+        })
   }
 }
 
@@ -74,6 +101,7 @@ spec fn is_left_alone(base: Baseline, sent: [Sent], release: Int) -> Bool {
 fn is_in_doubt(history: History, shipped_through: Int, page: Label) -> Bool {
   history.changes.any(change => change.page == page and change.release > shipped_through)
     or history.sent.any(step => step.page == page and step.is_lost)
+    or history.findings.any(finding => finding.page == page)
 }
 
 // It's the last change to its page before the order began, or the last since.
@@ -87,11 +115,14 @@ fn still_counts(history: History, change: Change) -> Bool {
 
 spec fn sent_at(sent: [Sent], page: Label) -> [Sent] { sent.filter(step => step.page == page) }
 
-// `part` has the shipments of the pages in doubt, their changes that still count, and nothing else.
-// Only each page's own shipments have to be in order, since SQL returns the rest in any order.
+// `part` has the shipments of the pages in doubt, their changes and findings that still count, and
+// nothing else. Only each page's own shipments have to be in order, since SQL returns the rest in
+// any order.
 spec fn is_part_in_doubt(part: History, whole: History, shipped_through: Int) -> Bool {
   part.start_release == whole.start_release
-    and part.findings.is_empty()
+    and (every page: Label {
+      last_finding(part.findings, page) == last_finding(whole.findings, page)
+    })
     and (every change: Change {
       part.changes.has(change)
         == (whole.changes.has(change)
@@ -120,6 +151,31 @@ spec fn is_called_for(whole: History, step: Step) -> Bool {
     }
 }
 
+spec fn is_first_shipment_of_start(history: History, page: Label, release: Int) -> Bool {
+  history.findings.any(finding => finding.page == page)
+    and history.edition_at_start(page) == release
+    and not history.was_shipped(page, release)
+}
+
+// What the checklist shows at this page after this packet.
+spec fn on_checklist(history: History, packet: Int, page: Label) -> Int? {
+  History {
+    ..history,
+    sent: history.sent.filter(step => step.packet <= packet),
+    findings: history.findings.filter(finding => finding.after_packet <= packet),
+  }.held(page)
+}
+
+// Whether a page that really held `real` after this packet could hold `found` once the firm has
+// followed the later ones. It may have skipped any step of a lost parcel.
+spec fn may_become(real: Int?, packet: Int, sent: [Sent], page: Label, found: Int?) -> Bool {
+  last = sent.last() else return found == real
+  is_later = last.page == page and last.packet > packet
+  (is_later and found == last.put_in)
+    or ((last.is_lost or not is_later)
+      and may_become(real, packet, sent[..sent.size - 1], page, found))
+}
+
 // ## The packet
 
 // This is what `packets.history_of` reads in SQL.
@@ -136,6 +192,11 @@ pub fn Ledger.part_in_doubt(self) -> History {
     }
   }
 
+  // However often it has been checked, one finding is read.
+  claim every one in result.findings {
+    every other in result.findings { one.page != other.page or one == other }
+  }
+
   History {
     changes: @history.changes.filter(
       change => is_in_doubt(@history, @shipped_through, change.page)
@@ -143,7 +204,7 @@ pub fn Ledger.part_in_doubt(self) -> History {
     ),
     start_release: @history.start_release,
     sent: @history.sent.filter(step => is_in_doubt(@history, @shipped_through, step.page)),
-    findings: [],
+    findings: @history.checked().values(),
   }
 }
 
@@ -166,10 +227,10 @@ pub fn Ledger.steps_from(self, part: History) -> List<Step> {
   }
 
   // Leaving pages out changes no step, and no page is listed twice.
-  claim every step in result { is_called_for(@history, step) }
+  claim every step: Step { result.has(step) == is_called_for(@history, step) }
   claim every page: Label { result.count(step => step.page == page) <= 1 }
 
-  // A current page is enclosed just if it has never arrived, whatever removals have been shipped.
+  // A current page is enclosed just if it hasn't arrived, whatever removals have been shipped.
   claim every page: Label {
     if edition(@history.changes, page) is some(release) {
       result.any(step => step.page == page)
@@ -178,11 +239,13 @@ pub fn Ledger.steps_from(self, part: History) -> List<Step> {
   }
 
   // Losses make no difference to the charges. A firm pays for each current page that was printed
-  // since its last shipment, and for no other.
+  // since its last shipment. It pays for no other, unless a check shows that it lacks one that it
+  // was supposed to start with, and that has never been shipped.
   claim every step in result {
     if newest_change(@history.changes, step.page) is some(newest)
         and newest.action is not :remove
-        and newest.release > @shipped_through {
+        and (newest.release > @shipped_through
+          or is_first_shipment_of_start(@history, step.page, newest.release)) {
       step.cents == newest.cents_per_page
     } else {
       step.cents == 0
@@ -262,7 +325,8 @@ pub fn Ledger.place_order(edit self, start_release: Int) {
 
   @history.start_release = start_release
   @history.sent.clear()
-  @last_packet = 0
+  @history.findings.clear()
+  @through_releases = [start_release]
   @shipped_through = start_release
 
   prove every page: Label {
@@ -291,9 +355,9 @@ pub fn Ledger.ship(edit self) -> List<Step> {
   steps = @steps_from(@part_in_doubt())
   if steps.is_empty() { return steps }
 
-  packet = @last_packet + 1
+  packet = @through_releases.size
   @history.sent.extend(steps.map(step => as_sent(step, packet)))
-  @last_packet = packet
+  @through_releases.push(@latest_release)
   @shipped_through = @latest_release
 
   prove every page: Label {
@@ -310,6 +374,13 @@ pub fn Ledger.ship(edit self) -> List<Step> {
 pub fn Ledger.lose_step(edit self, at: Int) {
   require 0 <= at < @history.sent.size
 
+  // Whatever the binder may have held, it still may.
+  claim every page: Label {
+    every found: Int? {
+      not (old @history).may_hold(page, found) or @history.may_hold(page, found)
+    }
+  }
+
   spec before = @history
   @history.sent[at].is_lost = true
 
@@ -319,6 +390,48 @@ pub fn Ledger.lose_step(edit self, at: Int) {
     filed_by_page(before.baseline(page), before.sent)
     filed_by_page(before.baseline(page), @history.sent)
   }
+}
+
+// Records a check. It may follow any packet, and needn't be true.
+pub fn Ledger.add_check(edit self, packet: Int, findings: [Finding]) {
+  require 0 <= packet < @through_releases.size
+  require findings.all(finding => {
+    finding.after_packet == packet
+      and not (finding.release is some(release) and release > @through_releases[packet])
+  })
+
+  // It changes no shipment, and no step at a page that it doesn't name.
+  claim @history.sent == old @history.sent
+  claim every step: Step {
+    findings.any(finding => finding.page == step.page)
+      or is_called_for(@history, step) == is_called_for(old @history, step)
+  }
+
+  // Say that each page really held what the check says, or else what the checklist did. Whatever
+  // the later packets then leave is something that `steps_from` mends. A page that has been checked
+  // after a later packet goes by that check.
+  claim every page: Label {
+    if (old @history.findings).all(other => other.page != page or other.after_packet <= packet) {
+      every found: Int? {
+        if may_become(
+          as_reported(old @history, packet, findings, page),
+          packet,
+          @history.sent,
+          page,
+          found,
+        ) {
+          @history.may_hold(page, found)
+        }
+      }
+    }
+  }
+
+  @history.findings.extend(findings)
+}
+
+spec fn as_reported(history: History, packet: Int, findings: [Finding], page: Label) -> Int? {
+  finding = last_finding(findings, page) else return on_checklist(history, packet, page)
+  finding.release
 }
 
 // ## Lemmas

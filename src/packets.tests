@@ -41,8 +41,8 @@ test "an empty binder gets the whole volume, and nothing of another" {
 
 type Leaf = a | b | c | d
 type Nth = Int where 0 <= it <= 2
-type Write = release([Action?; 4]) | ship | lose(Nth)
-type Writes = List<Write> where 4 <= it.size <= 12
+type Write = release([Action?; 4]) | ship | lose(Nth) | report(Nth, Leaf, Nth?)
+type Writes = List<Write> where 4 <= it.size <= 16
 
 // It held the ledger's steps at the positions `from..to`.
 data Parcel { id: Int, from: Int, to: Int }
@@ -109,6 +109,12 @@ fn check_against_ledger(start: Nth, writes: [Write]) {
           expect scenes.lose(parcel.id).status() == 200
           for at in parcel.from..parcel.to { ledger.lose_step(at) }
         }
+        :report(back, leaf, release) => {
+          after_packet = max(parcels.size - back, 0)
+          found = "{leaf.name}@{release.map(n => "{n}") else "null"}"
+          if tax.send_check(after_packet, found).status() == 409 { continue }
+          ledger.add_check(after_packet, [Finding { after_packet, page: leaf.name, release }])
+        }
       }
 
       expect by_page(history_in_sql(order)) == by_page(ledger.part_in_doubt())
@@ -136,6 +142,21 @@ test "so it does when a page was in three parcels, and the second is lost" {
   ])
 }
 
+test "so it does when a page is checked again and again, after earlier and later packets" {
+  check_against_ledger(each(1, 2), [
+    :report(0, :c, none),
+    :ship,
+    :report(0, :c, 1),
+    :report(1, :c, none),
+    :report(0, :c, none),
+    :report(0, :b, 1),
+    :ship,
+    :lose(0),
+    :report(1, :c, 1),
+    :ship,
+  ])
+}
+
 // ## How much Postgres reads
 // It plans a statement from its last sample of each table, and may keep that plan as they grow.
 
@@ -146,12 +167,17 @@ fn all_pages(action: Str, count: Int) -> Text {
 }
 
 // An order for a new volume, which has lost a parcel with every page and missed another release.
-fn order_in_doubt(page_count: Int) -> Int {
+fn order_in_doubt(page_count: Int, is_checked: Bool) -> Int {
   (firm, volume) = (add_account("Ames"), scenes.add_volume("Tax"))
   _ = enter_release(volume, 1, all_pages("+", page_count))
   order = scenes.order_as(firm.client, firm.id, volume, 1).int_at("id")
   _ = enter_release(volume, 2, all_pages("~", page_count))
-  _ = scenes.lose(scenes.Binder { firm, volume, order }.ship("T{order}").int_at("id"))
+  tax = scenes.Binder { firm, volume, order }
+  if is_checked {
+    _ = tax.send_check(0, List.filled_by(page_count, page => "{page}@null").join(" "))
+  }
+
+  _ = scenes.lose(tax.ship("T{order}").int_at("id"))
   _ = enter_release(volume, 3, all_pages("~", page_count))
   order
 }
@@ -174,15 +200,16 @@ fn rows_read_for_packet(order_id: Int) -> Int {
 }
 
 fn sample_tables() {
-  db.transaction(tx => tx.execute("analyze page_change, shipped_step"))
+  db.transaction(tx => tx.execute("analyze page_change, shipped_step, checked_page"))
 }
 
 test "a packet reads a few rows for each page, whenever Postgres last sampled the tables" {
   sampled = each(Sampled.all)
   has_kept_plans = each(false, true)
+  is_checked = each(false, true)
   with_server(() => {
     with db.Pool = db.new_pool(), Db = test_db.of_scene() {
-      earlier = order_in_doubt(if sampled is :when_tiny { 20 } else { 500 })
+      earlier = order_in_doubt(if sampled is :when_tiny { 20 } else { 500 }, is_checked)
       if sampled is :when_tiny | :before_the_volume { sample_tables() }
 
       // Postgres may keep a statement's plan once it has run five times.
@@ -191,7 +218,7 @@ test "a packet reads a few rows for each page, whenever Postgres last sampled th
       }
 
       page_count = 500
-      order = order_in_doubt(page_count)
+      order = order_in_doubt(page_count, is_checked)
       if sampled is :after_everything { sample_tables() }
       expect page_count <= rows_read_for_packet(order) <= 20 * page_count
     }
