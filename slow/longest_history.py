@@ -1,7 +1,7 @@
 #!/usr/bin/env python3
 """Runs the built server on more changes than a request has the memory or the time to read.
 
-It takes about a minute, so the gate leaves it out. Run `stet build`, and then from the same folder:
+It takes over a minute, so the gate leaves it out. Run `stet build`, and then from the same folder:
 
     DATA=$(mktemp -d) kit/bin/with-database slow/longest_history.py
 """
@@ -11,7 +11,7 @@ import sys
 os.environ.setdefault("PROGRAM", "tmp/main")
 os.environ["URL"] = f"http://127.0.0.1:{os.environ.setdefault('PORT', '8089')}"
 sys.path.insert(0, "test")
-from real_size import MOST_CHANGES, call, new_order, release, run, run_sql, ship
+from real_size import MOST_CHANGES, call, check, checklist, new_order, release, run, run_sql, ship
 
 
 def longest_history():
@@ -31,5 +31,21 @@ def longest_history():
     assert ship(orders[0])["page_count"] == MOST_CHANGES
     assert len(call("GET", f"/volumes/{volume}/pages")["pages"]) == MOST_CHANGES
 
+    check(orders[0], 1, [str(n) for n in range(MOST_CHANGES)], 70)
+    assert checklist(orders[0]) == [(str(n), 70) for n in range(MOST_CHANGES)]
+    assert ship(orders[0])["cents"] == 0
 
-run(longest_history)
+
+def most_checks():
+    volume = call("POST", "/volumes", {"title": "Audited"})["id"]
+    pages = [str(n) for n in range(MOST_CHANGES)]
+    release(volume, 1, "add", pages, 10)
+    order = new_order(volume, 1)
+    for number in range(100):
+        check(order, 0, pages, None if number % 2 else 1)
+    assert call("GET", f"/orders/{order['id']}/packet")["cents"] == MOST_CHANGES * 10
+    assert checklist(order) == []
+    call("DELETE", f"/orders/{order['id']}")
+
+
+run(longest_history, most_checks)

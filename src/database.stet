@@ -322,15 +322,47 @@ pub Migrations is db.Schema {
       "not exists (select from standing_order where standing_order.id = old.order_id)",
     ),
     db_rules.on_update("checked_page_is_final", "checked_page", "false"),
-    db_rules.on_delete(
-      "checked_page_is_kept",
-      "checked_page",
-      "not exists (select from binder_check where binder_check.id = old.check_id)",
-    ),
-    db_rules.always(
+    // These run once for a check or a statement. As `db_rules` they'd run for each page, and an
+    // order with a hundred large checks couldn't be withdrawn in the time that a request has.
+    db.step(
       "check_adds_up",
-      "binder_check",
-      "page_count = (select count(*) from checked_page where check_id = binder_check.id)",
+      """
+        create function refuse_partial_check() returns trigger language plpgsql as $$ begin
+          if new.page_count <> (select count(*) from checked_page where check_id = new.id)
+          then raise check_violation using constraint = 'check_adds_up';
+          end if;
+          return null;
+        end $$;
+        create constraint trigger check_adds_up after insert on binder_check initially deferred
+          for each row execute function refuse_partial_check();
+        create function refuse_extra_page() returns trigger language plpgsql as $$ begin
+          if exists (
+            select from (select distinct check_id from added) parent
+            where (select count(*) from checked_page where checked_page.check_id = parent.check_id)
+              > (select page_count from binder_check where binder_check.id = parent.check_id))
+          then raise check_violation using constraint = 'check_adds_up';
+          end if;
+          return null;
+        end $$;
+        create trigger check_adds_up after insert on checked_page
+          referencing new table as added execute function refuse_extra_page()
+        """,
+    ),
+    db.step(
+      "checked_page_is_kept",
+      """
+        create function refuse_dropped_page() returns trigger language plpgsql as $$ begin
+          if tg_op = 'TRUNCATE' then raise check_violation using constraint = 'checked_page_is_kept';
+          elsif exists (select from binder_check where id in (select distinct check_id from dropped))
+          then raise check_violation using constraint = 'checked_page_is_kept';
+          end if;
+          return null;
+        end $$;
+        create trigger checked_page_is_kept after delete on checked_page
+          referencing old table as dropped execute function refuse_dropped_page();
+        create trigger checked_pages_are_kept before truncate on checked_page
+          execute function refuse_dropped_page()
+        """,
     ),
     // A check at a later place would overrule packets that haven't been shipped yet.
     db_rules.on_insert(

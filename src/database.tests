@@ -248,6 +248,7 @@ test "the database refuses to change, drop or add to a check" {
     expect is_refused_by("check_is_kept", ["delete from binder_check"])
     expect is_refused_by("checked_page_is_final", ["update checked_page set release = 1"])
     expect refusal(["truncate binder_check cascade"]) is not none  // This refusal names no rule.
+    expect is_refused_by("checked_page_is_kept", ["truncate checked_page"])
 
     another_page: sql.Statement = "insert into checked_page values (1, 1, 3, '1', null)"
     expect is_refused_by("check_adds_up", [copy another_page])

@@ -1,5 +1,5 @@
 #!/usr/bin/env python3
-"""Runs the built server on the largest releases, a rush in the warehouse and a long history."""
+"""Runs the built server on the largest releases and checks, a rush in the warehouse and a long history."""
 import json
 import os
 import secrets
@@ -30,7 +30,7 @@ def call(method, path, body=None):
         raise AssertionError(f"{method} {path}: {refusal.code} {refusal.read().decode()}")
     if (took := time.monotonic() - began) > 1:
         print(f"{method} {path} took {took:.2f} s", flush=True)
-    return text if path.endswith("/sheet") else json.loads(text)
+    return text if path.endswith("/sheet") or method == "DELETE" else json.loads(text)
 
 
 def wait_until_up():
@@ -70,6 +70,16 @@ def ship(order):
 
 def invoice(order):
     return call("POST", "/invoices", {"subscriber_id": order["subscriber_id"]})["cents"]
+
+
+def check(order, after_packet, pages, edition):
+    body = {"after_packet": after_packet, "pages": [{"page": p, "release": edition} for p in pages]}
+    return call("POST", f"/orders/{order['id']}/checks", body)
+
+
+def checklist(order):
+    listed = call("GET", f"/orders/{order['id']}/binder")["pages"]
+    return [(entry["page"], entry["release"]) for entry in listed]
 
 
 def new_volume():
@@ -128,6 +138,35 @@ def withdrawn_after_loss():
     assert invoice(order) == MOST_CHANGES * 10
 
 
+def largest_checks():
+    volume = call("POST", "/volumes", {"title": "Flooded"})["id"]
+    pages = [f"{'1-' * 13}{n:06}" for n in range(MOST_CHANGES)]
+    release(volume, 1, "add", pages, 10)
+    release(volume, 2, "replace", pages, 20)
+    order, mistaken = new_order(volume, 2), new_order(volume, 2)
+    try:
+        check(order, 0, pages + ["1"], None)
+        raise SystemExit("a check of 10,001 pages was accepted")
+    except AssertionError as refusal:
+        assert ": 400 " in str(refusal), refusal
+
+    saved = check(order, 0, pages[::-1], 1)
+    assert [entry["page"] for entry in call("GET", f"/checks/{saved['id']}")["pages"]] == pages
+    assert checklist(order) == [(page, 1) for page in pages]
+    assert ship(order)["cents"] == MOST_CHANGES * 20
+    assert checklist(order) == [(page, 2) for page in pages]
+
+    for _ in range(10):
+        check(order, 1, pages, None)
+    assert checklist(order) == []
+    assert call("GET", f"/owed?volume_id={volume}")["items"][0]["resent_pages"] == MOST_CHANGES
+    assert ship(order)["cents"] == 0
+    assert invoice(order) == MOST_CHANGES * 20
+
+    check(mistaken, 0, pages, None)
+    call("DELETE", f"/orders/{mistaken['id']}")
+
+
 def warehouse_rush():
     volume = call("POST", "/volumes", {"title": "Tax"})["id"]
     pages = [f"{n // 50 + 1}-{n % 50 + 1}" for n in range(2000)]
@@ -162,6 +201,7 @@ def long_history():
     assert ship(orders[0])["page_count"] == 200
     assert ship(newcomer)["page_count"] == MOST_CHANGES
     assert len(call("GET", f"/volumes/{volume}/pages")["pages"]) == MOST_CHANGES
+    assert checklist(orders[0]) == [(page, 21 if int(page) < 200 else 20) for page in pages]
 
 
 def run(*scenes):
@@ -178,4 +218,5 @@ def run(*scenes):
 
 
 if __name__ == "__main__":
-    run(new_volume, largest_releases, withdrawn_after_loss, warehouse_rush, long_history)
+    run(new_volume, largest_releases, withdrawn_after_loss, largest_checks, warehouse_rush,
+        long_history)
