@@ -177,6 +177,11 @@ pub fn History.binder(self) -> Map<Label, Int> {
 
   checked = @checked()
   for page, finding in checked {
+    invariant every label: Label {
+      binder.get(label)
+        == if _rest.has(label) { @edition_at_start(label) } else { @baseline(label).release }
+    }
+
     match finding.release {
       some(release) => binder[page] = release
       none => _ = binder.swap_remove(page)

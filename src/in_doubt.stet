@@ -390,6 +390,14 @@ pub fn Ledger.lose_step(edit self, at: Int) {
     filed_by_page(before.baseline(page), before.sent)
     filed_by_page(before.baseline(page), @history.sent)
   }
+
+  prove every page: Label {
+    every found: Int? {
+      not before.may_hold(page, found) or @history.may_hold(page, found)
+    }
+  } by {
+    loss_widens(before.baseline(page), before.sent, @history.sent)
+  }
 }
 
 // Records a check. It may follow any packet, and needn't be true.
@@ -426,7 +434,41 @@ pub fn Ledger.add_check(edit self, packet: Int, findings: [Finding]) {
     }
   }
 
+  spec before = @history
   @history.findings.extend(findings)
+
+  prove every page: Label {
+    @history.baseline(page) == before.baseline(page)
+      or (last_finding(findings, page) is some(finding)
+        and @history.baseline(page)
+          == Baseline { page, release: finding.release, checked_after: packet }
+        and not (before.baseline(page).checked_after is some(place) and place > packet))
+  } by {
+    last_finding_of_both(before.findings, findings, page)
+  }
+
+  prove every page: Label {
+    if before.findings.all(other => other.page != page or other.after_packet <= packet) {
+      every found: Int? {
+        not may_become(
+          as_reported(before, packet, findings, page),
+          packet,
+          before.sent,
+          page,
+          found,
+        ) or @history.may_hold(page, found)
+      }
+    }
+  } by {
+    last_finding_of_both(before.findings, findings, page)
+    last_finding_until(before.findings, packet, page)
+    later_packets(
+      @history.baseline(page),
+      before.sent,
+      packet,
+      as_reported(before, packet, findings, page),
+    )
+  }
 }
 
 spec fn as_reported(history: History, packet: Int, findings: [Finding], page: Label) -> Int? {
@@ -504,4 +546,69 @@ proof fn filed_after(base: Baseline, sent: [Sent], steps: [Step], packet: Int) {
   require not (base.checked_after is some(earlier) and packet <= earlier)
   claim filed(base, sent + steps.map(step => as_sent(step, packet)))
     == after_following(steps, base.page, filed(base, sent))
+}
+
+proof fn loss_widens(base: Baseline, before: [Sent], after: [Sent]) {
+  require before.size == after.size
+  require every at, step in before {
+    after[at] == step or after[at] == Sent { ..step, is_lost: true }
+  }
+
+  claim every found: Int? {
+    not may_be_filed(base, before, found) or may_be_filed(base, after, found)
+  }
+
+  if not before.is_empty() {
+    loss_widens(base, before[..before.size - 1], after[..after.size - 1])
+  }
+}
+
+proof fn last_finding_of_both(earlier: [Finding], later: [Finding], page: Label) {
+  claim last_finding(earlier + later, page)
+    == match (last_finding(earlier, page), last_finding(later, page)) {
+      (some(one), some(other)) => if one.after_packet > other.after_packet {
+        some(one)
+      } else {
+        some(other)
+      }
+      (one, none) => one
+      (none, other) => other
+    }
+
+  if not later.is_empty() { last_finding_of_both(earlier, later[..later.size - 1], page) }
+}
+
+proof fn last_finding_until(findings: [Finding], packet: Int, page: Label) {
+  require every finding in findings { finding.page != page or finding.after_packet <= packet }
+  claim last_finding(findings.filter(finding => finding.after_packet <= packet), page)
+    == last_finding(findings, page)
+
+  if not findings.is_empty() {
+    last_finding_until(findings[..findings.size - 1], packet, page)
+  }
+}
+
+proof fn later_packets(base: Baseline, sent: [Sent], packet: Int, real: Int?) {
+  require is_in_turn(sent)
+  require not (base.checked_after is some(place) and place > packet)
+  require real == filed(base, sent.filter(step => step.packet <= packet))
+  claim every found: Int? {
+    not may_become(real, packet, sent, base.page, found) or may_be_filed(base, sent, found)
+  }
+
+  if sent.last() is some(last) and last.packet > packet {
+    later_packets(base, sent[..sent.size - 1], packet, real)
+  } else {
+    prove sent.filter(step => step.packet <= packet) == sent
+    no_later_packets(real, packet, sent, base.page)
+  }
+}
+
+proof fn no_later_packets(real: Int?, packet: Int, sent: [Sent], page: Label) {
+  require every step in sent { step.packet <= packet }
+  claim every found: Int? {
+    not may_become(real, packet, sent, page, found) or found == real
+  }
+
+  if not sent.is_empty() { no_later_packets(real, packet, sent[..sent.size - 1], page) }
 }
