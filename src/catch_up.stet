@@ -150,9 +150,7 @@ pub fn History.checked(self) -> Map<Label, Finding> {
   claim every page: Label { result.get(page) == last_finding(@findings, page) }
 
   var checked = Map<Label, Finding>()
-  for at, finding in @findings {
-    invariant every page: Label { checked.get(page) == last_finding(@findings[..at], page) }
-
+  for finding in @findings {
     if checked.get(finding.page) is some(other) and other.after_packet > finding.after_packet {
       continue
     }

@@ -197,6 +197,13 @@ pub fn Ledger.part_in_doubt(self) -> History {
     every other in result.findings { one.page != other.page or one == other }
   }
 
+  findings = @history.checked().values()
+
+  // Without this step, the first claim needs a long search.
+  prove every page: Label {
+    last_finding(findings, page) == last_finding(@history.findings, page)
+  }
+
   History {
     changes: @history.changes.filter(
       change => is_in_doubt(@history, @shipped_through, change.page)
@@ -204,7 +211,7 @@ pub fn Ledger.part_in_doubt(self) -> History {
     ),
     start_release: @history.start_release,
     sent: @history.sent.filter(step => is_in_doubt(@history, @shipped_through, step.page)),
-    findings: @history.checked().values(),
+    findings,
   }
 }
 
