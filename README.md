@@ -3,8 +3,9 @@
 A legal publisher's HTTP service, on Postgres. Editors enter releases, firms hold standing orders,
 and the warehouse records shipments and lost parcels. However many releases a firm has missed, the
 service works out one packet, with one set of filing instructions, that brings its binder up to
-date. Staff see what each firm is owed and what can be billed. NOTES.md has the finer rules and
-the owner's decisions.
+date. A firm can also check its binder against our records, and have its next packet put it right.
+Staff see what each firm is owed and what can be billed. NOTES.md has the finer rules and the
+owner's decisions.
 
 ## Running it
 It needs Postgres 14 or later. This starts it on 127.0.0.1:8080, with a development database:
@@ -46,7 +47,36 @@ pages again free, and removes those that have been withdrawn.
 
 The service can't see a packet that's filed out of turn, which can put old pages over new ones with
 nothing shown as owed. Each sheet tells the firm never to file a packet after one with a higher
-number, but to throw it away and report it lost.
+number, but to throw it away and report it lost. If it was filed all the same, a check mends it.
+
+## Checking a binder
+A check is the remedy for a packet that was filed out of turn, a `start_release` that was too high,
+and pages that are torn, borrowed or misfiled.
+1. Take the highest-numbered packet that the firm has filed any of, or 0 if there's none, and get
+   the checklist after it. If packet 1 was filed after packet 2, that's still 2.
+2. Send a check that names each page that differs, with the release that's printed on it, or null if
+   it's missing or was thrown out. Name the pages that are in the binder and not on the list, too.
+3. File the later packets as usual. The next one that's packed puts the binder right.
+
+To go on from the example above, a second firm orders from release 3, but really has release 1:
+
+    api /accounts --json '{"name": "Boyd LLP", "role": "subscriber"}'
+    api /orders --json '{"subscriber_id": 3, "volume_id": 1, "start_release": 3}'
+    api '/orders/2/binder?after_packet=0'   # 1-1 from release 3, and 1-3 from release 2
+    api /orders/2/checks --json '{"after_packet": 0, "pages": [{"page": "1-1", "release": 1},
+      {"page": "1-2", "release": 1}, {"page": "1-3", "release": null}]}'
+
+    code=$(api /orders/2/packet | cut -d '"' -f 8)
+    api /shipments --json '{"subscriber_id": 3, "volume_id": 1, "tracking": "1Z002",
+      "packet_code": "'$code'"}'
+    api /shipments/2/sheet          # replace 1-1, remove 1-2, add 1-3
+    api /orders/2/binder            # the current pages, after packet 1
+    api /billable                   # 27 cents, since neither page had been shipped to this firm
+
+An edition that has been shipped on the order goes again free. Any other costs its release's price,
+even if the binder was supposed to start with it. A check is final, and is corrected by another.
+Send a firm's checks in the order that they were made: one that comes late changes the checklist
+that a later one was compared with.
 
 ## Routes
 Each takes a bearer token. The roles are `subscriber`, `editor`, `warehouse` and `office`, which
@@ -62,8 +92,11 @@ read the volumes and their own records.
 | `GET /volumes/:id/pages` | | The current pages, in filing order |
 | `GET`, `POST /orders` | subscriber | Lists or places standing orders. Filters: `subscriber_id`, `volume_id` |
 | `PATCH /orders/:id` | subscriber | Pauses or resumes one, by `{"is_active": false}` or `true` |
-| `DELETE /orders/:id` | subscriber | Withdraws one that has no shipments |
+| `DELETE /orders/:id` | subscriber | Withdraws one that has no shipments, with its checks |
 | `GET /orders/:id/packet` | | The packet that's owed now, and its `code` |
+| `GET /orders/:id/binder` | | The checklist after the last packet, or after `?after_packet=` |
+| `GET`, `POST /orders/:id/checks` | subscriber | Lists or records checks, of 1 to 10,000 pages each |
+| `GET /checks/:id` | | A check, with its pages in filing order |
 | `GET`, `POST /shipments` | warehouse | Lists or records parcels. Filters: `order_id`, `invoice_id`, `tracking` |
 | `GET /shipments/:id`, `/shipments/:id/sheet` | | What a parcel held, as JSON or as a sheet to print |
 | `POST /shipments/:id/loss` | warehouse | Records that it's lost |
@@ -81,12 +114,13 @@ A refusal has an `error`, and often a `code`. A write that's repeated within a d
 ### Proved
 A proof can't see what a SQL statement does, so each of these stops where a row is read or saved.
 
-For any history of releases and parcels that the calculation is given (src/catch_up.stet and
+For any history of releases, parcels and checks that the calculation is given (src/catch_up.stet and
 src/pages.stet):
-- Following a packet's steps leaves exactly the current pages in the binder, taking it that the firm
-  filed just the parcels that aren't recorded as lost.
+- Following a packet's steps leaves exactly the current pages in the binder, taking it that each page
+  was as its last check found it, or else as it started, and that the firm has since filed just the
+  parcels that aren't recorded as lost.
 - A packet also removes each page that isn't current, was enclosed in a lost parcel, and since the
-  last such parcel has had no step in one that isn't lost.
+  last such parcel has had no check, and no step in one that isn't lost.
 - No page is listed twice, and no step is needless: each changes what's in the binder, or what a
   lost parcel may have left there.
 - A packet never includes a page that has since been replaced or removed.
@@ -96,18 +130,31 @@ src/pages.stet):
   only pages that are there, and name no page twice. Looking those pages up is only tested.
 
 The routes give the calculation only the pages *in doubt*: those that a release has changed since
-the order's last shipment, or its start, and those that were in a lost parcel. For any sequence of
-releases, shipments and losses, in a model of the saved history (src/in_doubt.stet):
+the order's last shipment, or its start, those that were in a lost parcel, and those that a check
+names. For any sequence of releases, shipments, losses and checks, in a model of the saved history
+(src/in_doubt.stet):
 - Following a packet's steps leaves exactly the current pages, whether the firm filed all, some or
-  none of each lost parcel, so long as it filed the others, and nothing out of turn.
-- A current page is enclosed exactly when the binder didn't start with that edition and no parcel
-  that isn't lost has held it. So shipping a removal changes no page that's sent.
+  none of each lost parcel, so long as it filed the others, and nothing out of turn, since each
+  page's last true check or its start. That covers taking a page out and not putting its replacement
+  in, unless that check had found the very edition that the lost parcel held.
+- Whatever had happened to a binder, if a check truly names every page that differs from the
+  checklist, following the later packets leaves exactly the current pages. The checklist is the one
+  at the time that the check is recorded, and a page that's also checked after a later packet goes
+  by that check.
+- A check changes no step at a page that it doesn't name, and nothing that has been shipped.
+- A current page is enclosed exactly when the binder didn't have that edition at the page's last
+  check, or else at its start, and no parcel since that isn't lost has held it. So shipping a
+  removal changes no page that's sent.
 - Every page that isn't in doubt is already current, and leaving those out changes no step.
-- At most two changes to a page are read, and leaving out the rest changes no step.
-- A packet charges for just the current pages that were printed since that shipment or start,
-  whichever parcels were lost.
+- At most two changes to a page and one check of it are used, and leaving out the rest changes no
+  step.
+- A packet charges for the current pages that were printed since that shipment or start, whichever
+  parcels were lost. Its only other charge is for a page that a check names, whose edition the
+  binder was supposed to start with, and that has never been shipped.
 
-That the SQL reads just that part of the history, and saves what the model does, is only tested.
+That the SQL reads just that part of the history, and saves what the model does, is only tested. So
+are the checklist that the route shows, and which checks it refuses. The model takes it that a check
+names no edition from after its packet.
 
 On the way out (src/packets.stet, src/shipments.stet and src/sheets.stet):
 - A packet has the calculation's steps, and its page count and charge are their totals.
@@ -130,26 +177,33 @@ These hold for any program's statements, unless it turns off or drops the trigge
 - A firm is charged for an edition of a page at most once.
 - An order starts at a release that has been entered, or at 0. It can be paused, or withdrawn before
   its first shipment, but never moves to another firm, volume or start.
+- A check and its pages are never altered or added to, and are deleted only with their order. It
+  follows a packet that has been shipped, or the start, and its page count is that of its pages.
 - An invoice is never altered. It's the sum of the shipments on it, which are all that firm's.
 - No token is stored for the admin's account.
 
-The database doesn't check that a new shipment's steps are the ones that were owed.
+The database doesn't check that a new shipment's steps are the ones that were owed, or that a check's
+editions had been printed.
 
 ### Only tested
 Apart from the jobs named above: what's shown as owed and billable, what an invoice takes, the order
 in which pages are listed, and who may see and do what.
 - src/model.tests compares generated histories with a model of firms who file real binders from the
   printed sheets, and who may have filed any part of a lost parcel. The longest have two firms, two
-  volumes, six pages and 100 events, which include pauses, withdrawals and packets that have gone
-  stale. In others, parcels arrive in any order, and a clerk does as each sheet's heading says.
+  volumes, six pages and 120 events, which include checks, pauses, withdrawals and packets that have
+  gone stale. In others, parcels arrive in any order, and a clerk does as each sheet's heading says,
+  or a binder is scrambled at random and then checked.
 - src/packets.tests compares the history that SQL reads with the one that the proofs are about. It
   also counts the rows that Postgres reads for a packet, with fresh and stale statistics.
 - src/main.tests tries each route as the wrong firm and in the wrong role, and injects races,
   crashes and lost replies. It tries some of the possible faults, and not all.
 - src/privacy.tests checks that a firm gets the same replies whether or not another has had a
-  shipment, a loss or an invoice, or has paused, and whichever volume it has ordered. It doesn't
-  compare how long they take, or the ids of later shipments and invoices (see NOTES.md).
-- test/real_size.py runs the built program on releases of 10,000 pages, and on a volume with 200,000
-  changes. slow/longest_history.py, which the gate doesn't run, has 1,400,000. `/owed` still slows as
-  a volume's history grows: 25 empty binders take about 2 s at the first size and 15 s at the second,
-  and a request is given 30 s.
+  shipment, a loss or an invoice, or has paused, whichever volume it has ordered and whatever its
+  check found. It doesn't compare how long they take, or the ids of later shipments, invoices and
+  checks (see NOTES.md).
+- test/real_size.py runs the built program on releases and checks of 10,000 pages, and on a volume
+  with 200,000 changes. slow/longest_history.py, which the gate doesn't run, has 1,400,000. `/owed`
+  still slows as a volume's history grows: 25 empty binders take about 2 s at the first size and 15 s
+  at the second, and a request is given 30 s.
+- Nothing limits how many checks an order has. That slow script sends 100 of 10,000 pages each. The
+  order's packet then takes about 1 s, and withdrawing it takes about 10 s.

@@ -1,7 +1,7 @@
 // Why a packet can be worked out from just the pages that are in doubt.
 //
 // The routes give `History.steps` only a part of a binder's history, which packets.stet picks out
-// in SQL. A Ledger is the whole of it, with a method for each write that the database allows. The
+// in SQL. A Ledger is the whole of it, with a method for each write that the routes allow. The
 // server never makes one. It's here for the proofs, and packets.tests compares one with the SQL.
 import ./catch_up {
   Baseline, Finding, History, Sent, Step, after_following, counts, filed, last_finding,
