@@ -197,11 +197,11 @@ pub fn Ledger.part_in_doubt(self) -> History {
     every other in result.findings { one.page != other.page or one == other }
   }
 
-  findings = @history.checked().values()
-
   // Without this step, the first claim needs a long search.
   prove every page: Label {
-    last_finding(findings, page) == last_finding(@history.findings, page)
+    keeps_pages_whole(@history, @shipped_through, @history.sent, page)
+  } by {
+    filter_keeps_pages_whole(@history, @shipped_through, @history.sent, page)
   }
 
   History {
@@ -211,7 +211,7 @@ pub fn Ledger.part_in_doubt(self) -> History {
     ),
     start_release: @history.start_release,
     sent: @history.sent.filter(step => is_in_doubt(@history, @shipped_through, step.page)),
-    findings,
+    findings: @history.checked().values(),
   }
 }
 
@@ -513,6 +513,23 @@ proof fn part_reads_the_same(part: History, whole: History, shipped_through: Int
       whole.changes.filter(change => change.release <= whole.start_release),
       page,
     )
+  }
+}
+
+spec fn keeps_pages_whole(whole: History, shipped_through: Int, sent: [Sent], page: Label) -> Bool {
+  kept = sent_at(sent.filter(step => is_in_doubt(whole, shipped_through, step.page)), page)
+  if is_in_doubt(whole, shipped_through, page) {
+    kept == sent_at(sent, page)
+  } else {
+    kept.is_empty()
+  }
+}
+
+proof fn filter_keeps_pages_whole(whole: History, shipped_through: Int, sent: [Sent], page: Label) {
+  claim keeps_pages_whole(whole, shipped_through, sent, page)
+
+  if not sent.is_empty() {
+    filter_keeps_pages_whole(whole, shipped_through, sent[..sent.size - 1], page)
   }
 }
 

@@ -1,5 +1,5 @@
 #!/usr/bin/env python3
-"""Runs the built server on the largest releases and checks, a rush in the warehouse and a long history."""
+"""Runs the built server on the largest releases and checks, a warehouse rush and a long history."""
 import json
 import os
 import secrets
