@@ -1,14 +1,19 @@
 # Notes
 
 ## Open questions
-None.
+1. Should a check bring the handling fee for a page that was in a lost parcel? The fee's ticket
+   doesn't mention losses, and SPEC.md and rule 3 forbid billing for them, so it doesn't. "The
+   handling fee" below says where the line is drawn.
+2. Should a fee be credited if the parcel that first held its pages is recorded as lost only after
+   the fee's parcel has been shipped? Rule 3 suggests so, but a shipment's charge is final (rule 11)
+   and credits are outside this service. So it stands, and nothing points it out to the office.
 
 ## Rules that must always hold
 1. Following a packet's instructions leaves exactly the current pages in my binder, whether I filed
    all, some or none of each lost parcel, so long as I filed nothing out of turn, or have since
    checked the binder (rule 8).
 2. A packet never includes a page that has since been replaced or removed.
-3. I'm never billed again for pages that I'm owed because a parcel was lost.
+3. I'm never billed again for pages that I'm owed because a parcel was lost, even as a handling fee.
 4. I'm never billed twice for anything: I pay for an edition of a page when it's first shipped to me
    and never again, and a charge is on one invoice.
 5. What's recorded as shipped to me is what the warehouse packed, under a standing order of mine.
@@ -17,6 +22,9 @@ None.
 8. Whatever had happened to my binder, if my check truly names every page that differs from the
    checklist, following my later packets leaves exactly the current pages.
 9. A check changes no step at a page that it doesn't name, and no recorded shipment or invoice.
+10. The handling fee changes no step of any packet, and no page's price.
+11. A shipment's `cents` is the sum of its steps' plus one fee at most, and never changes once it's
+    recorded.
 
 ## Other rules
 - A page's label has 1 to 32 letters, digits, dots and hyphens, and case matters. The numbers in it
@@ -30,7 +38,8 @@ None.
 - A paused order can't be shipped to, and still shows what it's owed.
 - A parcel holds one packet, and has a tracking number that no other has.
 - The warehouse records a parcel before it leaves. If a release, a loss or a check has changed the
-  packet since it was packed, the shipment is refused with `stale_packet`, and is packed again.
+  packet since it was packed, even just its fee, the shipment is refused with `stale_packet`, and is
+  packed again.
 - A packet that only removes pages is still shipped, for its instructions, and is free.
 - A parcel counts as filed until it's recorded as lost, which can be at any time, even after later
   ones. The next packet then fills the gaps.
@@ -64,6 +73,19 @@ None.
 - An edition that has been shipped on the order goes again free, however often it's asked for. Any
   other costs its release's price, even if the binder was supposed to start with it.
 - Checks are numbered across all firms, as orders are.
+
+### The handling fee
+- A packet carries a flat 500 cents if it encloses an edition again because a check found that page
+  missing or out of date, whoever sent the check, and whenever. A removal brings no fee, and nor does
+  an edition that has never been shipped on the order.
+- A page brings no fee if the last parcel that held that edition is recorded as lost, even if a check
+  also finds it missing, before or after the loss is recorded.
+- So if a parcel that carries the fee is lost, that fee stands, and its pages go again without one.
+- But once a check after that parcel or a later one has found the edition in the binder, the loss is
+  behind it, and a check after a higher packet brings the fee as usual. Of the checks of a page after
+  the same packet only the last counts for this, since it may be correcting the others.
+- The fee is billed with its shipment, even if all of the pages are free. Shipments from before
+  there was a fee have none.
 
 ### Decided by the owner
 - A lost parcel's first charge stands, whether or not it has been invoiced. Its pages go again free.
