@@ -178,7 +178,7 @@ pub type Shipments {}
 
 Shipments is tables.Shared {
   name = "shipment"
-  fixed = ["order_id", "number", "cents"]
+  fixed = ["order_id", "number", "handling_cents", "cents"]
 }
 
 pub Shipments is row_ids.Table {

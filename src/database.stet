@@ -373,5 +373,27 @@ pub Migrations is db.Schema {
           where shipment.order_id = new.order_id and shipment.number = new.after_packet)
         """,
     ),
+
+    // A shipment's `cents` includes its fee, so billing has only that column to read.
+    db.step(
+      "add_shipment_handling",
+      """
+        alter table shipment add handling_cents bigint not null default 0
+          constraint handling_fee_is_flat check (handling_cents in (0, 500))
+        """,
+    ),
+    db_rules.on_update("handling_is_final", "shipment", "new.handling_cents = old.handling_cents"),
+    db_rules.on_insert(
+      "shipment_adds_up_with_fee",
+      "shipment",
+      """
+        (select count(*) > 0 and count(step.put_in) = new.page_count
+            and sum(step.cents) + new.handling_cents = new.cents
+            and (new.handling_cents = 0 or bool_or(step.is_resent))
+          from shipped_step step
+          where step.order_id = new.order_id and step.shipment_number = new.number)
+        """,
+    ),
+    db_rules.drop("shipment_adds_up_in_full"),
   ]
 }

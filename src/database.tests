@@ -48,7 +48,7 @@ test "the database refuses a second charge for a page, whichever code tries" {
       "insert into shipped_step values (1, 3, '1', 1, 2, true, 20)",
     ])
 
-    expect is_refused_by("shipment_adds_up_in_full", [
+    expect is_refused_by("shipment_adds_up_with_fee", [
       "insert into shipment values (4, 1, 4, 'T4', 3, 1, 20)",
     ])
 
@@ -164,10 +164,36 @@ fn parcel(
 test "the database refuses a shipment whose totals aren't those of its steps" {
   with_server(() => {
     set_up()
-    expect is_refused_by("shipment_adds_up_in_full", parcel(page_count: 2))
-    expect is_refused_by("shipment_adds_up_in_full", parcel(cents: 11))
-    expect is_refused_by("shipment_adds_up_in_full", parcel(page_count: 0, cents: 0)[..1])
+    expect is_refused_by("shipment_adds_up_with_fee", parcel(page_count: 2))
+    expect is_refused_by("shipment_adds_up_with_fee", parcel(cents: 11))
+    expect is_refused_by("shipment_adds_up_with_fee", parcel(page_count: 0, cents: 0)[..1])
     expect refusal(parcel()) is none
+  })
+}
+
+// Returns the writes that record a parcel with one free page in it.
+fn handled_parcel(handling: Int, cents: Int, is_resent: Bool = true) -> List<sql.Statement> {
+  [
+    "insert into shipment values (4, 1, 4, 'T4', 3, 1, {cents}, now(), null, null, {handling})",
+    "insert into shipped_step values (1, 4, '3', null, 1, {is_resent}, 0)",
+  ]
+}
+
+test "the database takes one handling fee at most, with a page that goes again, and keeps it" {
+  with_server(() => {
+    set_up()
+    for fee in [-500, 499, 1000] {
+      expect is_refused_by("handling_fee_is_flat", handled_parcel(fee, cents: fee))
+    }
+
+    for (fee, cents) in [(500, 0), (500, 1000), (0, 500)] {
+      expect is_refused_by("shipment_adds_up_with_fee", handled_parcel(fee, cents))
+    }
+
+    expect is_refused_by("shipment_adds_up_with_fee", handled_parcel(500, 500, is_resent: false))
+    expect refusal(handled_parcel(500, 500)) is none
+    expect is_refused_by("handling_is_final", ["update shipment set handling_cents = 0"])
+    expect is_refused_by("handling_is_final", ["update shipment set handling_cents = 500"])
   })
 }
 
@@ -268,5 +294,39 @@ test "the database drops a token that was stored for the admin, and refuses anot
     expect is_refused_by("admin_has_no_stored_token", [
       "update account set token_hash = 'admin' where id = 1",
     ])
+  })
+}
+
+test "a shipment that answered a check before there was a fee shows none, and isn't billed one" {
+  before_the_fee = Migrations.steps[..41]
+
+  // Each block is a transaction, as the rules need.
+  inserts: List<Sql> = [
+    """
+      do $$ begin
+        insert into account (name, role) values ('Ames', 'subscriber');
+        insert into volume values (1, 'Tax', 1);
+        insert into release values (1, 1, 10);
+        insert into page_change values (1, 1, '1', 'add');
+        insert into standing_order values (1, 2, 1, 0);
+        insert into shipment values (1, 1, 1, 'T1', 1, 1, 10);
+        insert into shipped_step values (1, 1, '1', null, 1, false, 10);
+      end $$
+      """,
+    """
+      do $$ begin
+        insert into binder_check values (1, 1, 1, 1);
+        insert into checked_page values (1, 1, 1, '1', null);
+        insert into shipment values (2, 1, 2, 'T2', 1, 1, 0);
+        insert into shipped_step values (1, 2, '1', null, 1, true, 0);
+      end $$
+      """,
+  ]
+
+  test_db.run(main.main, before_the_fee, inserts: inserts, () => {
+    shown = scenes.admin().get("/shipments/2")
+    expect shown.int_at("shipment.handling_cents") == 0 and shown.int_at("shipment.cents") == 0
+    expect not scenes.admin().get("/shipments/2/sheet").contains("Handling")
+    expect scenes.billable(scenes.admin()) == ["Ames 10"]
   })
 }

@@ -28,7 +28,8 @@ pub data Shipment is Row {
   tracking: Text,
   through_release: Int,
   page_count: Int,
-  cents: Int,
+  handling_cents: Int,
+  cents: Int,  // for the pages and the handling
   shipped_at: Moment,
   lost_at: Moment?,
   invoice_id: Int?,
