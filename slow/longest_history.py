@@ -11,7 +11,9 @@ import sys
 os.environ.setdefault("PROGRAM", "tmp/main")
 os.environ["URL"] = f"http://127.0.0.1:{os.environ.setdefault('PORT', '8089')}"
 sys.path.insert(0, "test")
-from real_size import MOST_CHANGES, call, check, checklist, new_order, release, run, run_sql, ship
+from real_size import (
+    HANDLING_FEE, MOST_CHANGES, call, check, checklist, new_order, release, run, run_sql, ship,
+)
 
 
 def longest_history():
@@ -33,7 +35,7 @@ def longest_history():
 
     check(orders[0], 1, [str(n) for n in range(MOST_CHANGES)], 70)
     assert checklist(orders[0]) == [(str(n), 70) for n in range(MOST_CHANGES)]
-    assert ship(orders[0])["cents"] == 0
+    assert ship(orders[0])["cents"] == HANDLING_FEE
 
 
 def most_checks():

@@ -312,3 +312,29 @@ pub fn History.steps(self) -> List<Step> {
   steps.sort_by(step => pages.filing_key(step.page))
   steps
 }
+
+// ## The handling fee
+
+pub const handling_fee = 500  // in cents, for a parcel
+
+// The editions that these steps send again, and that a check has reported gone since they were last
+// shipped. Each is given as that last shipment of it.
+pub fn History.reported_gone(self, steps: [Step]) -> List<Sent> {
+  checked = @checked()
+  var last_sent = Map<(Label, Int?), Sent>()
+  for earlier in @sent { last_sent[(earlier.page, earlier.put_in)] = earlier }
+
+  var gone = List<Sent>()
+  for step in steps {
+    if not step.is_resent { continue }
+    earlier = last_sent.get((step.page, step.put_in)) else continue
+    if is_overruled(earlier, checked) { gone.push(earlier) }
+  }
+
+  gone
+}
+
+// A page whose parcel was lost is owed for that reason, whatever a check says, so it brings no fee.
+pub fn handling_cents(gone: [Sent]) -> Int {
+  if gone.any(earlier => not earlier.is_lost) { handling_fee } else { 0 }
+}

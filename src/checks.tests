@@ -2,22 +2,12 @@ import keys
 import server/scenarios
 import server/test_db
 import ./scenes {
-  Binder, add_account, admin, enter_release, lose, steps_in, test_keys, with_server,
+  Binder, add_account, admin, after_first_packet, enter_release, lose, steps_in, test_keys,
+  with_server,
 }
 
 with scenarios
 with Keys, keys.KeyChecks = test_keys()
-
-// The firm starts with 1-1, 1-2 and 1-3. Release 2 is shipped as packet 1, whose id is 1.
-fn after_first_packet() -> Binder {
-  (firm, volume) = (add_account("Ames"), scenes.add_volume("Tax"))
-  _ = enter_release(volume, 1, "+1-1 +1-2 +1-3")
-  order = scenes.order_as(firm.client, firm.id, volume, 1).int_at("id")
-  tax = Binder { firm, volume, order }
-  _ = enter_release(volume, 2, "~1-1 -1-2 +1-4")
-  expect tax.ship("T1").int_at("cents") == 40
-  tax
-}
 
 // ## The checklist
 
@@ -179,7 +169,7 @@ test "the next packet puts right what a check found, and charges for a page's fi
     expect tax.checklist() == ["1-1@1", "1-2@1", "1-4@2"]
     expect tax.checklist(0) == ["1-1@1", "1-2@1", "1-3@1"]
     expect steps_in(tax.packet()) == ["1-1: 1>2, 0", "1-2: 1>0, 0", "1-3: 0>1, 10"]
-    expect scenes.owed_in(admin().get("/owed")) == ["{tax.order} 1 1 1 10"]
+    expect scenes.owed_in(admin().get("/owed")) == ["{tax.order} 1 1 1 510"]
     expect admin().get("/shipments/1").body == shipped
 
     sheet = admin().get("/shipments/{tax.ship("T2").int_at("id")}/sheet").body
@@ -202,7 +192,7 @@ test "a check that's repeated sends nothing twice, and a page that goes missing 
     _ = tax.send_check(2, "1-3@null")
     expect tax.packet().json_at("steps")
       == `[{"page":"1-3","take_out":null,"put_in":1,"is_resent":true,"cents":0}]`
-    expect tax.check_count() == 3 and scenes.billable(admin()) == ["Ames 50"]
+    expect tax.check_count() == 3 and scenes.billable(admin()) == ["Ames 550"]
   })
 }
 

@@ -34,10 +34,10 @@ type Pages = Map<Text, Int>  // the release that printed each page
 data Instruction { page: Text, put_in: Int? }
 data Parcel { id: Int, through: Int, instructions: List<Instruction>, is_lost: Bool = false }
 data Report { after_packet: Int, found: List<Instruction> }
-data Packed { code: Text, number: Int, steps: Text }
+data Packed { code: Text, number: Int, steps: Text, handling: Int }
 
 data Volume { id: Int, after_release: List<Pages> = [Map()] }
-data Firm { name: Text, account: Account, twins_bill: Int = 0, invoiced: Int = 0 }
+data Firm { name: Text, account: Account, bill: Int = 0, invoiced: Int = 0 }
 
 data Order {
   server: scenes.Binder,
@@ -156,6 +156,25 @@ fn Order.twins_charge(self, volume: Volume) -> Int {
     .sum()
 }
 
+// The editions that the firm would have, but for a lost parcel.
+fn Order.lost_in_the_mail(self) -> List<Instruction> {
+  var lost = List<Instruction>()
+  for parcel in @parcels {
+    lost.retain(earlier => not parcel.instructions.has(earlier))
+    if parcel.is_lost { lost.extend(parcel.instructions) }
+  }
+
+  lost
+}
+
+// If a page has to go again, and it isn't the mail's fault, a check must have asked for it.
+fn Order.handling(self, volume: Volume) -> Int {
+  again = @needs(volume).filter(need => need.put_in is not none and @was_shipped(need))
+  if again.all(need => @lost_in_the_mail().has(need)) { 0 } else { 500 }
+}
+
+fn Order.charge(self, volume: Volume) -> Int { @twins_charge(volume) + @handling(volume) }
+
 fn instructions_in(reply: Reply) -> List<Instruction> {
   List.filled_by(reply.int_at("steps.size"), at => Instruction {
     page: reply.text_at("steps.{at}.page"),
@@ -196,6 +215,7 @@ fn Order.pack(self) -> Packed {
     code: reply.text_at("code"),
     number: reply.int_at("number"),
     steps: reply.json_at("steps"),
+    handling: reply.int_at("handling_cents"),
   }
 }
 
@@ -203,7 +223,8 @@ fn Order.refusal(self, packed: Packed, volume: Volume) -> Str? {
   if @is_paused { return "order_paused" }
   if @needs(volume).is_empty() { return "nothing_owed" }
   owed = @pack()
-  if (packed.number, packed.steps) != (owed.number, owed.steps) { "stale_packet" } else { none }
+  if (packed.number, packed.steps) != (owed.number, owed.steps) { return "stale_packet" }
+  if packed.handling != @handling(volume) { "stale_packet" } else { none }
 }
 
 fn Order.ship(edit self, packed: Packed, volume: Volume, edit firm: Firm) {
@@ -214,13 +235,14 @@ fn Order.ship(edit self, packed: Packed, volume: Volume, edit firm: Firm) {
     return
   }
 
-  expect reply.status() == 201 and reply.int_at("cents") == @twins_charge(volume)
+  expect reply.status() == 201 and reply.int_at("cents") == @charge(volume)
+  expect reply.int_at("handling_cents") == @handling(volume)
   id = reply.int_at("id")
   recorded = admin().get("/shipments/{id}")
   instructions = @read_sheet(id, volume)
   expect recorded.json_at("steps") == packed.steps and instructions == instructions_in(recorded)
 
-  firm.twins_bill += @twins_charge(volume)
+  firm.bill += @charge(volume)
   @parcels.push(Parcel { id, through: volume.latest(), instructions })
   expect @possible_binders().all(binder => binder == volume.pages())
   @twin = volume.pages()
@@ -318,9 +340,9 @@ fn Model.act(edit self, firm_at: Int, volume_at: Int, event: Event) {
     }
     :invoice => {
       reply = admin().post("/invoices", "\{\"subscriber_id\":{firm.account.id}}")
-      expect reply.status() == if firm.invoiced == firm.twins_bill { 409 } else { 201 }
+      expect reply.status() == if firm.invoiced == firm.bill { 409 } else { 201 }
       if reply.status() == 201 { firm.invoiced += reply.int_at("cents") }
-      expect firm.invoiced == firm.twins_bill
+      expect firm.invoiced == firm.bill
     }
   }
 }
@@ -336,13 +358,12 @@ fn Model.compare(self) {
     removals = needs.count(need => need.put_in is none)
     resent = needs.count(need => need.put_in is not none and order.was_shipped(need))
     new = needs.size - removals - resent
-    owed.push("{order.server.order} {new} {resent} {removals} {order.twins_charge(volume)}")
+    owed.push("{order.server.order} {new} {resent} {removals} {order.charge(volume)}")
   }
 
   expect scenes.owed_in(admin().get("/owed")) == owed
-  unbilled = @firms.filter(firm => firm.twins_bill > firm.invoiced)
-  expect scenes.billable(admin())
-    == unbilled.map(firm => "{firm.name} {firm.twins_bill - firm.invoiced}")
+  unbilled = @firms.filter(firm => firm.bill > firm.invoiced)
+  expect scenes.billable(admin()) == unbilled.map(firm => "{firm.name} {firm.bill - firm.invoiced}")
 }
 
 // ## One firm and one volume
@@ -372,7 +393,7 @@ fn play(behind: Nth, events: [BusyEvent]) {
   })
 }
 
-test "a firm ends up with the current pages, and pays as if no parcel was lost" (
+test "a firm ends up with the current pages, and pays for them as if no parcel was lost" (
   behind: Nth,
   events: BusyEvents,
 ) {

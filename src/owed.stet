@@ -15,7 +15,8 @@ data Owed is Json {
   new_pages: Int,
   resent_pages: Int,  // shipped before, and so free
   removals: Int,
-  cents: Int,  // what can be billed once the packet is shipped
+  handling_cents: Int,
+  cents: Int,  // what can be billed once the packet is shipped, including the handling
 }
 
 fn owed_on(edit tx: Tx, user: User, order: Order) -> Owed {
@@ -26,6 +27,7 @@ fn owed_on(edit tx: Tx, user: User, order: Order) -> Owed {
     new_pages: packet.page_count - resent_pages,
     resent_pages,
     removals: packet.steps.size - packet.page_count,
+    handling_cents: packet.handling_cents,
     cents: packet.cents,
   }
 }

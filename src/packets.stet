@@ -23,7 +23,8 @@ pub data Packet is Json {
   code: Text,   // The warehouse quotes this to say which packet it packed.
   through_release: Int,
   page_count: Int,
-  cents: Int,
+  handling_cents: Int,
+  cents: Int,  // for the pages and the handling
   steps: List<Step>,
 }
 
@@ -86,9 +87,11 @@ fn history_of(edit tx: Tx, user: User, order: Order) -> History {
   History { changes, start_release: order.start_release, sent, findings }
 }
 
-// Any change to the packet, as by a release while it's being packed, gives it another code.
-fn code_for(order_id: Int, number: Int, steps: [Step]) -> Text {
-  codec.hex(sha256.sha256("{order_id} {number} {json.encode(steps)}")[..8])
+// Any change to the packet, as by a release while it's being packed, gives it another code. A fee
+// of 0 is left out, so that a code from a build without fees is still good.
+fn code_for(order_id: Int, number: Int, steps: [Step], handling_cents: Int) -> Text {
+  fee = if handling_cents == 0 { "" } else { " {handling_cents}" }
+  codec.hex(sha256.sha256("{order_id} {number} {json.encode(steps)}{fee}")[..8])
 }
 
 // The number of the last packet that was shipped, or 0 if there's none.
@@ -101,7 +104,8 @@ pub fn last_number(edit tx: Tx, user: User, order: Order) -> Int {
 }
 
 pub fn next_for(edit tx: Tx, user: User, order: Order) -> Packet {
-  // The packet has just the steps for the history that was read, and its totals are theirs.
+  // The packet has just the steps for the history that was read, and its totals are theirs, plus
+  // any fee.
   claim if succeeds {
     any history_of(_, _, asked) returned history {
       asked == order and result.steps == history.steps()
@@ -111,19 +115,22 @@ pub fn next_for(edit tx: Tx, user: User, order: Order) -> Packet {
   claim if succeeds {
     result.order_id == order.id
       and result.page_count == result.steps.count(step => step.put_in is not none)
-      and result.cents == result.steps.sum(step => step.cents)
+      and result.cents == result.steps.sum(step => step.cents) + result.handling_cents
   }
 
-  steps = history_of(edit tx, user, order).steps()
+  history = history_of(edit tx, user, order)
+  steps = history.steps()
+  handling_cents = catch_up.handling_cents(history.reported_gone(steps))
   number = last_number(edit tx, user, order) + 1
 
   Packet {
     order_id: order.id,
     number,
-    code: code_for(order.id, number, steps),
+    code: code_for(order.id, number, steps, handling_cents),
     through_release: volumes.find(edit tx, order.volume_id).latest_release,
     page_count: steps.count(step => step.put_in is not none),
-    cents: steps.sum(step => step.cents),
+    handling_cents,
+    cents: steps.sum(step => step.cents) + handling_cents,
     steps,
   }
 }

@@ -87,6 +87,17 @@ pub fn first_order(name: Str = "Ames") -> Binder {
   Binder { firm, volume, order }
 }
 
+// The firm starts with 1-1, 1-2 and 1-3. Release 2 is shipped as packet 1, whose id is 1.
+pub fn after_first_packet() -> Binder {
+  (firm, volume) = (add_account("Ames"), add_volume("Tax"))
+  _ = enter_release(volume, 1, "+1-1 +1-2 +1-3")
+  order = order_as(firm.client, firm.id, volume, 1).int_at("id")
+  tax = Binder { firm, volume, order }
+  _ = enter_release(volume, 2, "~1-1 -1-2 +1-4")
+  expect tax.ship("T1").int_at("cents") == 40
+  tax
+}
+
 pub fn Binder.packet(self) -> Reply { @firm.client.get("/orders/{@order}/packet") }
 
 pub fn Binder.checklist(self, after_packet: Int? = none) -> List<Text> {

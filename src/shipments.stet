@@ -102,9 +102,9 @@ fn record_shipment(warehouse: Warehouse, edit tx: Tx, new: NewShipment) -> Creat
 fn save_parcel(edit tx: Tx, warehouse: Warehouse, packet: Packet, tracking: Str) -> Shipment {
   shipment = tx.execute_one<Shipment>("""
     insert into {warehouse.shipments()}
-      (order_id, number, tracking, through_release, page_count, cents)
+      (order_id, number, tracking, through_release, page_count, handling_cents, cents)
     values ({packet.order_id}, {packet.number}, {tracking}, {packet.through_release},
-      {packet.page_count}, {packet.cents})
+      {packet.page_count}, {packet.handling_cents}, {packet.cents})
     on conflict (tracking) do nothing returning *
     """)
     else fail error.conflict("another parcel has that tracking number", code: "tracking_used")

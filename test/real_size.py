@@ -13,6 +13,7 @@ TOKEN = secrets.token_hex(16)
 URL = os.environ["URL"]
 MOST_CHANGES = 10_000
 HIGHEST_PRICE = 1_000_000
+HANDLING_FEE = 500
 
 
 def call(method, path, body=None):
@@ -160,8 +161,8 @@ def largest_checks():
         check(order, 1, pages, None)
     assert checklist(order) == []
     assert call("GET", f"/owed?volume_id={volume}")["items"][0]["resent_pages"] == MOST_CHANGES
-    assert ship(order)["cents"] == 0
-    assert invoice(order) == MOST_CHANGES * 20
+    assert ship(order)["cents"] == HANDLING_FEE
+    assert invoice(order) == MOST_CHANGES * 20 + HANDLING_FEE
 
     check(mistaken, 0, pages, None)
     call("DELETE", f"/orders/{mistaken['id']}")
