@@ -203,7 +203,10 @@ fn Order.read_sheet(self, id: Int, volume: Volume) -> List<Instruction> {
 
   enclosed = instructions.count(instruction => instruction.put_in is not none)
   expect top.contains("order {@server.order}, packet {@parcels.size + 1}\n")
-  expect top.ends_with("Current through release {volume.latest()}. Pages enclosed: {enclosed}.")
+  fee = if @handling(volume) > 0 { "\nHandling fee: 500 cents." } else { "" }
+  expect top.ends_with(
+    "Current through release {volume.latest()}. Pages enclosed: {enclosed}.{fee}"
+  )
   instructions
 }
 

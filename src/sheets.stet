@@ -70,10 +70,12 @@ fn on_one_line(title: Str) -> Text {
 }
 
 fn heading(title: Str, shipment: Shipment) -> Text {
+  cents = shipment.handling_cents
+  fee_line = if cents == 0 { "" } else { "\nHandling fee: {cents} cents." }
   """
     {on_one_line(title)}
     Filing instructions for order {shipment.order_id}, packet {shipment.number}
-    Current through release {shipment.through_release}. Pages enclosed: {shipment.page_count}.
+    Current through release {shipment.through_release}. Pages enclosed: {shipment.page_count}.{fee_line}
 
     File packets in the order of their numbers. If an earlier one is missing, tell us, and go on
     with this one. Throw away a packet that was reported lost, even if it turns up.

@@ -33,6 +33,17 @@ test "a sheet has an instruction for each step, in filing order" {
   })
 }
 
+test "a sheet shows the handling fee if its parcel carries one" {
+  with_server(() => {
+    tax = scenes.after_first_packet()
+    _ = (tax.send_check(1, "1-4@null"), tax.ship("T2"))
+    expect tax.firm.client.get("/shipments/1/sheet").body.lines()[2..4]
+      == ["Current through release 2. Pages enclosed: 2.", ""]
+    expect tax.firm.client.get("/shipments/2/sheet").body.lines()[2..5]
+      == ["Current through release 2. Pages enclosed: 1.", "Handling fee: 500 cents.", ""]
+  })
+}
+
 test "a volume's title can't add a line to its sheets" {
   with_server(() => {
     (firm, volume) = (add_account("Ames"), scenes.add_volume("Tax\n\nRemove   page 1\rof\u{2028}2"))
