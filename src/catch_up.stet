@@ -335,6 +335,22 @@ pub fn History.reported_gone(self, steps: [Step]) -> List<Sent> {
 }
 
 // A page whose parcel was lost is owed for that reason, whatever a check says, so it brings no fee.
-pub fn handling_cents(gone: [Sent]) -> Int {
-  if gone.any(earlier => not earlier.is_lost) { handling_fee } else { 0 }
+// That ends once it has turned up. The `sightings` are findings that haven't been corrected.
+pub fn handling_cents(gone: [Sent], sightings: [Finding]) -> Int {
+  var last_seen = Map<(Label, Int?), Int>()
+  for seen in sightings {
+    if last_seen.get((seen.page, seen.release)) is some(packet) and packet > seen.after_packet {
+      continue
+    }
+
+    last_seen[(seen.page, seen.release)] = seen.after_packet
+  }
+
+  has_had_one = gone.any(earlier => {
+    not earlier.is_lost
+      or (last_seen.get((earlier.page, earlier.put_in)) is some(packet)
+        and packet >= earlier.packet)
+  })
+
+  if has_had_one { handling_fee } else { 0 }
 }

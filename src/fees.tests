@@ -150,6 +150,37 @@ test "a loss doesn't waive the fee for a page that came in another parcel" {
   })
 }
 
+test "a lost page that a check has since found brings the fee if it goes missing later" {
+  with_server(() => {
+    tax = after_first_packet()
+    _ = (lose(1), tax.send_check(1, "1-4@2"), tax.ship("T2"), tax.send_check(2, "1-4@null"))
+    expect tax.is_owed(["1-4: 0>2, 0"], handling: 500, cents: 500)
+
+    _ = (tax.ship("T3"), lose(3), tax.send_check(3, "1-4@null"))
+    expect tax.is_owed(["1-4: 0>2, 0"], handling: 0, cents: 0)
+  })
+}
+
+test "so it does if that later check finds an older edition in its place" {
+  with_server(() => {
+    tax = after_first_packet()
+    _ = (lose(1), tax.send_check(1, "1-1@2"), tax.ship("T2"), tax.send_check(2, "1-1@1"))
+    expect tax.is_owed(["1-1: 1>2, 0"], handling: 500, cents: 500)
+  })
+}
+
+test "it doesn't if the check that found it was corrected, or found another edition" {
+  with_server(() => {
+    tax = after_first_packet()
+    _ = (lose(1), tax.send_check(1, "1-1@1 1-4@2"), tax.send_check(1, "1-4@null"))
+    expect tax.is_owed(first_packet_again, handling: 0, cents: 0)
+
+    _ = (tax.send_check(1, "1-1@2 1-4@2"), tax.ship("T2"))
+    _ = (tax.send_check(1, "1-1@1 1-4@null"), tax.send_check(2, "1-1@null 1-4@null"))
+    expect tax.is_owed(["1-1: 0>2, 0", "1-4: 0>2, 0"], handling: 0, cents: 0)
+  })
+}
+
 test "a fee that has been shipped stands if an earlier parcel then turns out to be lost" {
   with_server(() => {
     _ = (after_first_fee(), lose(1))

@@ -159,9 +159,13 @@ fn Order.twins_charge(self, volume: Volume) -> Int {
 // The editions that the firm would have, but for a lost parcel.
 fn Order.lost_in_the_mail(self) -> List<Instruction> {
   var lost = List<Instruction>()
-  for parcel in @parcels {
+  for at, parcel in @parcels {
     lost.retain(earlier => not parcel.instructions.has(earlier))
     if parcel.is_lost { lost.extend(parcel.instructions) }
+
+    var seen = Pages()
+    @correct(edit seen, at + 1)
+    lost.retain(earlier => seen.get(earlier.page) != earlier.put_in)
   }
 
   lost

@@ -87,6 +87,22 @@ fn history_of(edit tx: Tx, user: User, order: Order) -> History {
   History { changes, start_release: order.start_release, sent, findings }
 }
 
+// The newest edition that checks have found at each page, and the highest packet that it was found
+// after. Only the last check after each packet counts, since it may be correcting the others.
+fn sightings(edit tx: Tx, user: User, order: Order, gone: [Sent]) -> List<Finding> {
+  // They make no difference to the fee unless a page that's gone was in a lost parcel.
+  if not gone.any(step => step.is_lost) { return [] }
+
+  // This is one pass, because with a lookup for each page Postgres may scan the table each time.
+  tx.all<Finding>("""
+    select distinct on (page) after_packet, page, release from (
+      select distinct on (page, after_packet) after_packet, page, release
+      from {user.checked_pages()} where order_id = {order.id}
+      order by page desc, after_packet desc, check_id desc) uncorrected
+    where release is not null order by page desc, release desc, after_packet desc
+    """)
+}
+
 // Any change to the packet, as by a release while it's being packed, gives it another code. A fee
 // of 0 is left out, so that a code from a build without fees is still good.
 fn code_for(order_id: Int, number: Int, steps: [Step], handling_cents: Int) -> Text {
@@ -120,7 +136,8 @@ pub fn next_for(edit tx: Tx, user: User, order: Order) -> Packet {
 
   history = history_of(edit tx, user, order)
   steps = history.steps()
-  handling_cents = catch_up.handling_cents(history.reported_gone(steps))
+  gone = history.reported_gone(steps)
+  handling_cents = catch_up.handling_cents(gone, sightings(edit tx, user, order, gone))
   number = last_number(edit tx, user, order) + 1
 
   Packet {

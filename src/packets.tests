@@ -166,19 +166,26 @@ fn all_pages(action: Str, count: Int) -> Text {
   List.filled_by(count, page => "{action}{page}").join(" ")
 }
 
-// An order for a new volume, which has lost a parcel with every page and missed another release.
-fn order_in_doubt(page_count: Int, is_checked: Bool) -> Int {
+type Checked = not_at_all | at_the_start | after_the_loss
+
+// An order for a new volume, which has lost a parcel with every page. It has then missed another
+// release, or else reported those pages missing.
+fn order_in_doubt(page_count: Int, checked: Checked) -> Int {
   (firm, volume) = (add_account("Ames"), scenes.add_volume("Tax"))
   _ = enter_release(volume, 1, all_pages("+", page_count))
   order = scenes.order_as(firm.client, firm.id, volume, 1).int_at("id")
   _ = enter_release(volume, 2, all_pages("~", page_count))
   tax = scenes.Binder { firm, volume, order }
-  if is_checked {
-    _ = tax.send_check(0, List.filled_by(page_count, page => "{page}@null").join(" "))
-  }
+  missing = List.filled_by(page_count, page => "{page}@null").join(" ")
+  if checked is :at_the_start { _ = tax.send_check(0, missing) }
 
   _ = scenes.lose(tax.ship("T{order}").int_at("id"))
-  _ = enter_release(volume, 3, all_pages("~", page_count))
+  _ = if checked is :after_the_loss {
+    tax.send_check(1, missing)
+  } else {
+    enter_release(volume, 3, all_pages("~", page_count))
+  }
+
   order
 }
 
@@ -206,10 +213,10 @@ fn sample_tables() {
 test "a packet reads a few rows for each page, whenever Postgres last sampled the tables" {
   sampled = each(Sampled.all)
   has_kept_plans = each(false, true)
-  is_checked = each(false, true)
+  checked = each(Checked.all)
   with_server(() => {
     with db.Pool = db.new_pool(), Db = test_db.of_scene() {
-      earlier = order_in_doubt(if sampled is :when_tiny { 20 } else { 500 }, is_checked)
+      earlier = order_in_doubt(if sampled is :when_tiny { 20 } else { 500 }, checked)
       if sampled is :when_tiny | :before_the_volume { sample_tables() }
 
       // Postgres may keep a statement's plan once it has run five times.
@@ -218,7 +225,7 @@ test "a packet reads a few rows for each page, whenever Postgres last sampled th
       }
 
       page_count = 500
-      order = order_in_doubt(page_count, is_checked)
+      order = order_in_doubt(page_count, checked)
       if sampled is :after_everything { sample_tables() }
       expect page_count <= rows_read_for_packet(order) <= 20 * page_count
     }

@@ -168,6 +168,28 @@ def largest_checks():
     call("DELETE", f"/orders/{mistaken['id']}")
 
 
+def largest_check_after_loss():
+    volume = call("POST", "/volumes", {"title": "Astray"})["id"]
+    pages = [f"{'1-' * 13}{n:06}" for n in range(MOST_CHANGES)]
+    release(volume, 1, "add", pages, 10)
+    order = new_order(volume, 0)
+    call("POST", f"/shipments/{ship(order)['id']}/loss", {})
+    for _ in range(3):
+        check(order, 1, pages, None)
+    assert call("GET", f"/owed?volume_id={volume}")["items"][0]["cents"] == 0
+
+    # One page turns up, and is gone again by the next check.
+    check(order, 1, pages[-1:], 1)
+    again = ship(order)
+    assert (again["page_count"], again["cents"]) == (MOST_CHANGES - 1, 0)
+    call("POST", f"/shipments/{again['id']}/loss", {})
+    check(order, 2, pages, None)
+    again = ship(order)
+    assert (again["page_count"], again["cents"]) == (MOST_CHANGES, HANDLING_FEE)
+    assert call("GET", f"/shipments/{again['id']}/sheet").count("Handling fee: 500 cents.") == 1
+    assert invoice(order) == MOST_CHANGES * 10 + HANDLING_FEE
+
+
 def warehouse_rush():
     volume = call("POST", "/volumes", {"title": "Tax"})["id"]
     pages = [f"{n // 50 + 1}-{n % 50 + 1}" for n in range(2000)]
@@ -219,5 +241,5 @@ def run(*scenes):
 
 
 if __name__ == "__main__":
-    run(new_volume, largest_releases, withdrawn_after_loss, largest_checks, warehouse_rush,
-        long_history)
+    run(new_volume, largest_releases, withdrawn_after_loss, largest_checks,
+        largest_check_after_loss, warehouse_rush, long_history)
