@@ -128,7 +128,7 @@ pub spec fn History.outgoing(self, page: Label) -> Int? {
 }
 
 // What would be filed at this page if every parcel had arrived.
-spec fn History.held_without_losses(self, page: Label) -> Int? {
+pub spec fn History.held_without_losses(self, page: Label) -> Int? {
   base = @baseline(page)
   last = @sent.last_where(step => counts(step, base)) else return base.release
   last.put_in
@@ -317,12 +317,47 @@ pub fn History.steps(self) -> List<Step> {
 
 pub const handling_fee = 500  // in cents, for a parcel
 
+// The last step that shipped this edition of this page.
+pub spec fn last_shipment(sent: [Sent], page: Label, put_in: Int?) -> Sent? {
+  claim if result is some(step) {
+    step.page == page and step.put_in == put_in and sent.has(step)
+  }
+
+  claim (result is none) == not sent.any(step => step.page == page and step.put_in == put_in)
+
+  last = try sent.last()
+  if last.page == page and last.put_in == put_in { return last }
+  last_shipment(sent[..sent.size - 1], page, put_in)
+}
+
+// The step's edition was found in the binder after its packet or a later one.
+pub spec fn shows_arrival(finding: Finding, step: Sent) -> Bool {
+  finding.page == step.page
+    and finding.release == step.put_in
+    and finding.after_packet >= step.packet
+}
+
 // The editions that these steps send again, and that a check has reported gone since they were last
 // shipped. Each is given as that last shipment of it.
 pub fn History.reported_gone(self, steps: [Step]) -> List<Sent> {
+  claim every earlier: Sent {
+    result.has(earlier)
+      == (steps.any(step => {
+        step.is_resent and last_shipment(@sent, step.page, step.put_in) == earlier
+      }) and not counts(earlier, @baseline(earlier.page)))
+  }
+
   checked = @checked()
   var last_sent = Map<(Label, Int?), Sent>()
-  for earlier in @sent { last_sent[(earlier.page, earlier.put_in)] = earlier }
+  for at, earlier in @sent {
+    invariant every page: Label {
+      every put_in: Int? {
+        last_sent.get((page, put_in)) == last_shipment(@sent[..at], page, put_in)
+      }
+    }
+
+    last_sent[(earlier.page, earlier.put_in)] = earlier
+  }
 
   var gone = List<Sent>()
   for step in steps {
@@ -337,8 +372,25 @@ pub fn History.reported_gone(self, steps: [Step]) -> List<Sent> {
 // A page whose parcel was lost is owed for that reason, whatever a check says, so it brings no fee.
 // That ends once it has turned up. The `sightings` are findings that haven't been corrected.
 pub fn handling_cents(gone: [Sent], sightings: [Finding]) -> Int {
+  claim result
+    == if gone.any(earlier => {
+      not earlier.is_lost or sightings.any(seen => shows_arrival(seen, earlier))
+    }) {
+      500
+    } else {
+      0
+    }
+
   var last_seen = Map<(Label, Int?), Int>()
-  for seen in sightings {
+  for at, seen in sightings {
+    invariant every done in sightings[..at] {
+      last_seen.get((done.page, done.release)) is some(packet) and packet >= done.after_packet
+    }
+
+    invariant every key, packet in last_seen {
+      sightings.has(Finding { after_packet: packet, page: key.0, release: key.1 })
+    }
+
     if last_seen.get((seen.page, seen.release)) is some(packet) and packet > seen.after_packet {
       continue
     }

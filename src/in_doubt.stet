@@ -5,7 +5,7 @@
 // server never makes one. It's here for the proofs, and packets.tests compares one with the SQL.
 import ./catch_up {
   Baseline, Finding, History, Sent, Step, after_following, counts, filed, last_finding,
-  may_be_filed, stray,
+  last_shipment, may_be_filed, shows_arrival, stray,
 }
 import ./pages { Change, Edit, Label, PagePrice, edition, newest_change }
 
@@ -297,6 +297,74 @@ pub fn Ledger.steps_from(self, part: History) -> List<Step> {
   part.steps()
 }
 
+// ## The handling fee
+
+// No later check after the same packet says otherwise. `packets.sightings` reads these in SQL.
+fn is_uncorrected(history: History, finding: Finding) -> Bool {
+  history.findings.last_where(other => {
+    other.page == finding.page and other.after_packet == finding.after_packet
+  }) == finding
+}
+
+// The page's last check found it missing or out of date since the current edition was last shipped,
+// and that parcel either isn't lost or had turned up.
+spec fn brings_fee(history: History, page: Label) -> Bool {
+  release = edition(history.changes, page) else return false
+  shipped = last_shipment(history.sent, page, release) else return false
+  finding = last_finding(history.findings, page) else return false
+  finding.release != release
+    and finding.after_packet >= shipped.packet
+    and (not shipped.is_lost
+      or history.findings.any(
+        seen => shows_arrival(seen, shipped) and is_uncorrected(history, seen)
+      ))
+}
+
+// The current edition has been shipped, and has reached the binder. It's gone, losses or no losses.
+spec fn had_and_lacks(history: History, page: Label) -> Bool {
+  release = edition(history.changes, page) else return false
+  history.was_shipped(page, release)
+    and (history.sent.any(step => step.page == page and step.put_in == release and not step.is_lost)
+      or history.findings.any(seen => seen.page == page and seen.release == release))
+    and history.held(page) != release
+    and history.held_without_losses(page) != release
+}
+
+// The fee, as the routes work it out. These claims are about the whole history.
+pub fn Ledger.handling_cents(self) -> Int {
+  claim result == if any page: Label { brings_fee(@history, page) } { 500 } else { 0 }
+
+  // A firm never pays it for a loss. Some page that it has really had would have to go again even
+  // if every parcel had arrived.
+  claim result == 0 or any page: Label { had_and_lacks(@history, page) }
+
+  part = @part_in_doubt()
+  steps = @steps_from(part)
+  gone = part.reported_gone(steps)
+  sightings = @history.findings.filter(finding => is_uncorrected(@history, finding))
+
+  prove every earlier: Sent { gone.has(earlier) == is_reported_gone(@history, earlier) } by {
+    gone_from_whole(part, @history, @shipped_through, steps, earlier)
+  }
+
+  prove every page: Label {
+    not brings_fee(@history, page) or had_and_lacks(@history, page)
+  } by {
+    fee_is_for_no_loss(@history, page)
+  }
+
+  prove every earlier in gone {
+    brings_fee(@history, earlier.page)
+      == (not earlier.is_lost or sightings.any(seen => shows_arrival(seen, earlier)))
+  }
+
+  prove every page: Label {
+    not brings_fee(@history, page) or gone.any(earlier => earlier.page == page)
+  }
+
+  catch_up.handling_cents(gone, sightings)
+}
+
 // ## The writes
 
 pub fn Ledger.new() -> Ledger { Ledger {} }
@@ -388,6 +456,11 @@ pub fn Ledger.lose_step(edit self, at: Int) {
     }
   }
 
+  // A loss never brings the handling fee.
+  claim every page: Label {
+    not brings_fee(@history, page) or brings_fee(old @history, page)
+  }
+
   spec before = @history
   @history.sent[at].is_lost = true
 
@@ -404,6 +477,10 @@ pub fn Ledger.lose_step(edit self, at: Int) {
     }
   } by {
     loss_widens(before.baseline(page), before.sent, @history.sent)
+  }
+
+  prove every page: Label { not brings_fee(@history, page) or brings_fee(before, page) } by {
+    loss_keeps_last_shipment(before.sent, @history.sent, page, edition(before.changes, page))
   }
 }
 
@@ -635,4 +712,87 @@ proof fn no_later_packets(real: Int?, packet: Int, sent: [Sent], page: Label) {
   }
 
   if not sent.is_empty() { no_later_packets(real, packet, sent[..sent.size - 1], page) }
+}
+
+proof fn last_shipment_by_page(sent: [Sent], page: Label, put_in: Int?) {
+  claim last_shipment(sent, page, put_in) == last_shipment(sent_at(sent, page), page, put_in)
+}
+
+proof fn last_shipment_is_latest(sent: [Sent], page: Label, put_in: Int?) {
+  require is_in_turn(sent)
+  claim if last_shipment(sent, page, put_in) is some(last) {
+    every step in sent {
+      step.page != page or step.put_in != put_in or step.packet <= last.packet
+    }
+  }
+
+  if not sent.is_empty() { last_shipment_is_latest(sent[..sent.size - 1], page, put_in) }
+}
+
+proof fn loss_keeps_last_shipment(before: [Sent], after: [Sent], page: Label, put_in: Int?) {
+  require before.size == after.size
+  require every at, step in before {
+    after[at] == step or after[at] == Sent { ..step, is_lost: true }
+  }
+
+  claim if last_shipment(after, page, put_in) is some(now) {
+    last_shipment(before, page, put_in) is some(was)
+      and was.packet == now.packet
+      and (now.is_lost or not was.is_lost)
+  }
+
+  if not before.is_empty() {
+    loss_keeps_last_shipment(before[..before.size - 1], after[..after.size - 1], page, put_in)
+  }
+}
+
+spec fn is_reported_gone(history: History, earlier: Sent) -> Bool {
+  earlier.put_in is not none
+    and earlier.put_in == edition(history.changes, earlier.page)
+    and last_shipment(history.sent, earlier.page, earlier.put_in) == earlier
+    and last_finding(history.findings, earlier.page) is some(finding)
+    and finding.release != earlier.put_in
+    and finding.after_packet >= earlier.packet
+}
+
+proof fn gone_from_whole(
+  part: History,
+  whole: History,
+  shipped_through: Int,
+  steps: [Step],
+  earlier: Sent,
+) {
+  require is_part_in_doubt(part, whole, shipped_through), is_in_turn(whole.sent)
+  require every step: Step { steps.has(step) == is_called_for(whole, step) }
+  require if edition(whole.changes, earlier.page) is some(release) {
+    is_left_alone(whole.baseline(earlier.page), whole.sent, release)
+  }
+
+  claim is_reported_gone(whole, earlier)
+    == (steps.any(step => {
+      step.is_resent and last_shipment(part.sent, step.page, step.put_in) == earlier
+    }) and not counts(earlier, part.baseline(earlier.page)))
+
+  (page, put_in) = (earlier.page, earlier.put_in)
+  last_shipment_by_page(part.sent, page, put_in)
+  last_shipment_by_page(whole.sent, page, put_in)
+  last_shipment_is_latest(whole.sent, page, put_in)
+  if last_finding(whole.findings, page) is some(finding) {
+    prove last_shipment(part.sent, page, put_in) == last_shipment(whole.sent, page, put_in)
+    if is_reported_gone(whole, earlier) {
+      prove whole.held(page) != put_in
+      prove steps.has(Step { page, take_out: whole.held(page), put_in, is_resent: true, cents: 0 })
+    } else if finding.release == put_in
+        and put_in is some(release)
+        and put_in == edition(whole.changes, page) {
+      stays_filed(whole.baseline(page), whole.sent, release)
+    }
+  }
+}
+
+proof fn fee_is_for_no_loss(history: History, page: Label) {
+  require is_in_turn(history.sent)
+  claim not brings_fee(history, page) or had_and_lacks(history, page)
+
+  last_shipment_is_latest(history.sent, page, edition(history.changes, page))
 }

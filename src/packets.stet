@@ -134,6 +134,14 @@ pub fn next_for(edit tx: Tx, user: User, order: Order) -> Packet {
       and result.cents == result.steps.sum(step => step.cents) + result.handling_cents
   }
 
+  claim if succeeds {
+    last history_of(_, _, _) returned history
+      and last sightings(_, _, asked, gone) returned seen
+      and asked == order
+      and gone == history.reported_gone(result.steps)
+      and result.handling_cents == catch_up.handling_cents(gone, seen)
+  }
+
   history = history_of(edit tx, user, order)
   steps = history.steps()
   gone = history.reported_gone(steps)

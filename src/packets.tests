@@ -118,6 +118,7 @@ fn check_against_ledger(start: Nth, writes: [Write]) {
       }
 
       expect by_page(history_in_sql(order)) == by_page(ledger.part_in_doubt())
+      expect tax.packet().int_at("handling_cents") == ledger.handling_cents()
     }
   })
 }
@@ -154,6 +155,21 @@ test "so it does when a page is checked again and again, after earlier and later
     :lose(0),
     :report(1, :c, 1),
     :ship,
+  ])
+}
+
+test "so it does when a lost page turns up, and then goes missing" {
+  check_against_ledger(1, [
+    :ship,
+    :lose(0),
+    :report(0, :a, 2),
+    :ship,
+    :report(0, :a, each(none, some(1))),
+    :report(1, :a, none),
+    :report(1, :a, 2),
+    :ship,
+    :lose(0),
+    :report(0, :a, none),
   ])
 }
 
