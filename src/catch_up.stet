@@ -347,6 +347,8 @@ pub fn History.reported_gone(self, steps: [Step]) -> List<Sent> {
       }) and not counts(earlier, @baseline(earlier.page)))
   }
 
+  if @findings.is_empty() { return [] }
+
   checked = @checked()
   var last_sent = Map<(Label, Int?), Sent>()
   for at, earlier in @sent {
@@ -362,7 +364,7 @@ pub fn History.reported_gone(self, steps: [Step]) -> List<Sent> {
   var gone = List<Sent>()
   for step in steps {
     if not step.is_resent { continue }
-    earlier = last_sent.get((step.page, step.put_in)) else continue
+    earlier = last_sent.get((step.page, step.put_in)) else panic("it was shipped before")
     if is_overruled(earlier, checked) { gone.push(earlier) }
   }
 
