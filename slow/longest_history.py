@@ -50,4 +50,15 @@ def most_checks():
     call("DELETE", f"/orders/{order['id']}")
 
 
-run(longest_history, most_checks)
+def most_checks_after_loss():
+    volume = call("POST", "/volumes", {"title": "Astray"})["id"]
+    pages = [str(n) for n in range(MOST_CHANGES)]
+    release(volume, 1, "add", pages, 10)
+    order = new_order(volume, 0)
+    call("POST", f"/shipments/{ship(order)['id']}/loss", {})
+    for number in range(100):
+        check(order, 1, pages, None if number % 2 else 1)
+    assert ship(order)["cents"] == 0
+
+
+run(longest_history, most_checks, most_checks_after_loss)

@@ -139,6 +139,26 @@ test "a firm and the office may send checks while a packet is being shipped" {
   })
 }
 
+test "a loss that's recorded as a check's packet is shipped leaves the fee that was packed, or none" {
+  with_server(() => {
+    tax = scenes.after_first_packet()
+    _ = tax.send_check(1, "1-1@1 1-2@1 1-4@null")
+    code = tax.packet().text_at("code")
+
+    starts_with = each(0..3)
+    statuses = tasks.map_index(3, i => match (i + starts_with) % 3 {
+      0 => scenes.lose(1).status()
+      1 => tax.send_check(1, "1-4@null", by: admin()).status()
+      else => tax.ship_packed("T2", code).status()
+    })
+
+    is_shipped = admin().get("/shipments").int_at("items.size") == 2
+    expect statuses.sorted() == [200, 201, if is_shipped { 201 } else { 409 }]
+    expect tax.ship("T3").status() == if is_shipped { 409 } else { 201 }
+    expect tax.invoice().int_at("cents") == if is_shipped { 540 } else { 40 }
+  })
+}
+
 test "a check that's sent as its order is withdrawn is refused, or goes with it" {
   with_server(() => {
     tax = first_order()
