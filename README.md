@@ -78,6 +78,20 @@ even if the binder was supposed to start with it. A check is final, and is corre
 Send a firm's checks in the order that they were made: one that comes late changes the checklist
 that a later one was compared with.
 
+### The handling fee
+**A parcel that sends a page again because a check found it missing or out of date costs 500 cents
+for the handling.** The pages are still free. There's one fee for the parcel, however many pages and
+checks it answers, and whoever sent them. It's billed with the shipment, so a check costs nothing
+until then. A packet, a shipment and a line of `/owed` show it as `handling_cents`, which their
+`cents` includes, and the parcel's sheet has a line for it.
+
+There's no fee for a removal, for an edition that has never been shipped on the order, or for a page
+that's owed because its parcel was lost, even if a check names it too. **If a parcel never came,
+have it recorded as lost before you send a check,** since a fee is final once it has been shipped.
+
+    api /orders/2/checks --json '{"after_packet": 1, "pages": [{"page": "1-3", "release": null}]}'
+    api /orders/2/packet            # 1-3 again, for 0 cents and 500 of handling
+
 ## Routes
 Each takes a bearer token. The roles are `subscriber`, `editor`, `warehouse` and `office`, which
 ADMIN_TOKEN has. The office may use every route. Staff can read everything, and a subscriber can
@@ -146,24 +160,31 @@ names. For any sequence of releases, shipments, losses and checks, in a model of
   check, or else at its start, and no parcel since that isn't lost has held it. So shipping a
   removal changes no page that's sent.
 - Every page that isn't in doubt is already current, and leaving those out changes no step.
-- At most two changes to a page and one check of it are used, and leaving out the rest changes no
-  step.
+- At most two changes to a page and one check of it are used for the steps, and leaving out the rest
+  changes none of them.
 - A packet charges for the current pages that were printed since that shipment or start, whichever
-  parcels were lost. Its only other charge is for a page that a check names, whose edition the
-  binder was supposed to start with, and that has never been shipped.
+  parcels were lost. The only other page that it charges for is one that a check names, whose edition
+  the binder was supposed to start with, and that has never been shipped.
+- The handling fee is 500 cents or 0. It's 500 exactly when some page's last check found it missing
+  or out of date after the last parcel that held its current edition, and that parcel either isn't
+  lost, or an uncorrected check has since found that edition in the binder.
+- Recording a loss never brings the fee. A packet that has it includes a page that once reached the
+  binder, by the records, and that would have to go again even if no parcel had been lost.
 
 That the SQL reads just that part of the history, and saves what the model does, is only tested. So
-are the checklist that the route shows, and which checks it refuses. The model takes it that a check
-names no edition from after its packet.
+are its search for lost pages that a check has since found, the checklist that the route shows, and
+which checks it refuses. The model takes it that a check names no edition from after its packet.
 
 On the way out (src/packets.stet, src/shipments.stet and src/sheets.stet):
-- A packet has the calculation's steps, and its page count and charge are their totals.
+- A packet has the calculation's steps and fee, and the fee changes no step or price. Its page count
+  is its steps' total, and so is its charge, plus that one fee.
 - `POST /shipments` saves only the packet that's owed on the order that it found, and only if that
   order is active, and the packet has a step and the code that the warehouse quoted. Finding the
   order, saving the rows, and that a changed packet gets another code are only tested.
 - Below its heading, a sheet has a line for each step that it's given, and no other. The line names
-  the step's page, and either the release to put in or that the page is to be removed. The heading,
-  "Add" or "Replace", the note on a free page and the order of the lines are only tested.
+  the step's page, and either the release to put in or that the page is to be removed. The heading
+  with its fee, "Add" or "Replace", the note on a free page and the order of the lines are only
+  tested.
 
 ### Checked by the database at each write
 These hold for any program's statements, unless it turns off or drops the triggers
@@ -173,7 +194,8 @@ These hold for any program's statements, unless it turns off or drops the trigge
 - A shipment and its steps are never altered, deleted or added to, except to record its loss and its
   invoice, once each.
 - A new shipment is the next one of an active order, and is marked with the volume's latest release.
-  Its page count and charge are those of its steps.
+  Its page count is that of its steps, and its charge is theirs plus its handling fee. That's 0, or
+  500 cents if a page is sent again.
 - A firm is charged for an edition of a page at most once.
 - An order starts at a release that has been entered, or at 0. It can be paused, or withdrawn before
   its first shipment, but never moves to another firm, volume or start.
@@ -182,8 +204,8 @@ These hold for any program's statements, unless it turns off or drops the trigge
 - An invoice is never altered. It's the sum of the shipments on it, which are all that firm's.
 - No token is stored for the admin's account.
 
-The database doesn't check that a new shipment's steps are the ones that were owed, or that a check's
-editions had been printed.
+The database doesn't check that a new shipment's steps and fee are the ones that were owed, or that a
+check's editions had been printed.
 
 ### Only tested
 Apart from the jobs named above: what's shown as owed and billable, what an invoice takes, the order
@@ -193,8 +215,8 @@ in which pages are listed, and who may see and do what.
   volumes, six pages and 120 events, which include checks, pauses, withdrawals and packets that have
   gone stale. In others, parcels arrive in any order, and a clerk does as each sheet's heading says,
   or a binder is scrambled at random and then checked.
-- src/packets.tests compares the history that SQL reads with the one that the proofs are about. It
-  also counts the rows that Postgres reads for a packet, with fresh and stale statistics.
+- src/packets.tests compares the history that SQL reads, and the fee, with those that the proofs are
+  about. It also counts the rows that Postgres reads for a packet, with fresh and stale statistics.
 - src/main.tests tries each route as the wrong firm and in the wrong role, and injects races,
   crashes and lost replies. It tries some of the possible faults, and not all.
 - src/privacy.tests checks that a firm gets the same replies whether or not another has had a
@@ -206,4 +228,5 @@ in which pages are listed, and who may see and do what.
   still slows as a volume's history grows: 25 empty binders take about 2 s at the first size and 15 s
   at the second, and a request is given 30 s.
 - Nothing limits how many checks an order has. That slow script sends 100 of 10,000 pages each. The
-  order's packet then takes about 1 s, and withdrawing it takes about 10 s.
+  order's packet then takes about 1 s, and withdrawing it takes about 10 s. If they name a lost
+  parcel's pages, they're read again for the fee, and the packet takes about 1.5 s.
