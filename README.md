@@ -126,61 +126,63 @@ A refusal has an `error`, and often a `code`. A write that's repeated within a d
 
 ## What's proved, and what isn't
 ### Proved
-A proof can't see what a SQL statement does, so each of these stops where a row is read or saved.
+The proofs are about the calculation, and can't see what a SQL statement does. That the right
+releases, prices, parcels and checks are read, and that the answer is saved, is only tested. They
+also go by our records: a parcel counts as filed, in turn, unless it's recorded as lost, and a check
+counts as true.
 
-For any history of releases, parcels and checks that the calculation is given (src/catch_up.stet and
-src/pages.stet):
-- Following a packet's steps leaves exactly the current pages in the binder, taking it that each page
-  was as its last check found it, or else as it started, and that the firm has since filed just the
-  parcels that aren't recorded as lost.
-- A packet also removes each page that isn't current, was enclosed in a lost parcel, and since the
-  last such parcel has had no check, and no step in one that isn't lost.
+These hold after any sequence of releases, shipments, losses and checks, in a model of the saved
+history (src/in_doubt.stet, src/catch_up.stet and src/pages.stet).
+
+What a packet holds:
+- Following its steps leaves exactly the current pages in the binder, whether the firm filed all,
+  some or none of each lost parcel.
+- That's so even if the firm took a page out for a lost parcel and didn't put its replacement in,
+  unless the page's last check had already found that replacement in the binder.
+- It never includes a page that has since been replaced or removed.
+- It encloses a current page exactly when the binder lacks it: the page wasn't there at its last
+  check (or at the start, if it has had none), and hasn't come since in a parcel that isn't lost.
+- It removes each withdrawn page that a lost parcel may have left, unless a later check, or a later
+  parcel that isn't lost, has dealt with that page.
 - No page is listed twice, and no step is needless: each changes what's in the binder, or what a
   lost parcel may have left there.
-- A packet never includes a page that has since been replaced or removed.
-- A page is free if that edition of it was shipped before, and so is any that the firm would have
-  but for a lost parcel. Every other page costs its release's price.
-- A release's changes pass their check exactly when they add only missing pages, replace or remove
-  only pages that are there, and name no page twice. Looking those pages up is only tested.
 
-The routes give the calculation only the pages *in doubt*: those that a release has changed since
-the order's last shipment, or its start, those that were in a lost parcel, and those that a check
-names. For any sequence of releases, shipments, losses and checks, in a model of the saved history
-(src/in_doubt.stet):
-- Following a packet's steps leaves exactly the current pages, whether the firm filed all, some or
-  none of each lost parcel, so long as it filed the others, and nothing out of turn, since each
-  page's last true check or its start. That covers taking a page out and not putting its replacement
-  in, unless that check had found the very edition that the lost parcel held.
-- Whatever had happened to a binder, if a check truly names every page that differs from the
-  checklist, following the later packets leaves exactly the current pages. The checklist is the one
-  at the time that the check is recorded, and a page that's also checked after a later packet goes
-  by that check.
-- A check changes no step at a page that it doesn't name, and nothing that has been shipped.
-- A current page is enclosed exactly when the binder didn't have that edition at the page's last
-  check, or else at its start, and no parcel since that isn't lost has held it. So shipping a
-  removal changes no page that's sent.
-- Every page that isn't in doubt is already current, and leaving those out changes no step.
-- At most two changes to a page and one check of it are used for the steps, and leaving out the rest
-  changes none of them.
-- A packet charges for the current pages that were printed since that shipment or start, whichever
-  parcels were lost. The only other page that it charges for is one that a check names, whose edition
-  the binder was supposed to start with, and that has never been shipped.
+What it costs:
+- A page is free if that edition has been shipped on the order before, even in a lost parcel. Every
+  other page costs its release's price.
+- So whichever parcels were lost, a firm pays for the current pages that were printed since its last
+  shipment, or its start. It pays for no other, unless a check shows that it lacks one that it was
+  supposed to start with, and that has never been shipped.
 - The handling fee is 500 cents or 0. It's 500 exactly when some page's last check found it missing
-  or out of date after the last parcel that held its current edition, and that parcel either isn't
-  lost, or an uncorrected check has since found that edition in the binder.
-- Recording a loss never brings the fee. A packet that has it includes a page that once reached the
-  binder, by the records, and that would have to go again even if no parcel had been lost.
+  or out of date after the last parcel that held its current edition. If that parcel is lost, the
+  page counts only if a check has since found that edition in the binder, and no later check after
+  the same packet says otherwise.
+- Recording a loss never brings the fee. A packet with the fee has a page that once reached the
+  binder, and that would have to go again even if no parcel had been lost. But a fee that was shipped
+  before the loss was recorded still stands.
 
-That the SQL reads just that part of the history, and saves what the model does, is only tested. So
-are its search for lost pages that a check has since found, the checklist that the route shows, and
-which checks it refuses. The model takes it that a check names no edition from after its packet.
+Checks and releases:
+- Whatever had happened to a binder, if a check truly names every page that differs from the
+  checklist, following the later packets leaves exactly the current pages. This takes it that checks
+  reach us in the order that they were made, and that the checklist hasn't changed since the firm
+  got it. A page that's also checked after a later packet goes by that check.
+- A check changes no step at a page that it doesn't name, and nothing that has been shipped.
+- Which checks are refused, and the checklist that the route shows, are only tested. The proofs take
+  it that a check names no edition from after its packet.
+- A release's changes are found sound exactly when they add only missing pages, replace or remove
+  only pages that are there, and name no page twice.
+
+A packet is worked out from just the pages *in doubt*: those that a release has changed since the
+order's last shipment or its start, those that were in a lost parcel, and those that a check names.
+For each, the steps use at most two of its changes and one check, but every shipment of it. It's
+proved that the other pages are already current, and that leaving the rest out changes no step.
 
 On the way out (src/packets.stet, src/shipments.stet and src/sheets.stet):
 - A packet has the calculation's steps and fee, and the fee changes no step or price. Its page count
-  is its steps' total, and so is its charge, plus that one fee.
-- `POST /shipments` saves only the packet that's owed on the order that it found, and only if that
-  order is active, and the packet has a step and the code that the warehouse quoted. Finding the
-  order, saving the rows, and that a changed packet gets another code are only tested.
+  is the number of steps that enclose a page. Its charge is its steps' total, plus that one fee.
+- `POST /shipments` saves only the packet that's owed, and only if the order is active, and the
+  packet has a step and the code that the warehouse quoted. That it finds the right order, that it
+  accepts a good shipment, and that a changed packet gets another code are only tested.
 - Below its heading, a sheet has a line for each step that it's given, and no other. The line names
   the step's page, and either the release to put in or that the page is to be removed. The heading
   with its fee, "Add" or "Replace", the note on a free page and the order of the lines are only
@@ -194,8 +196,8 @@ These hold for any program's statements, unless it turns off or drops the trigge
 - A shipment and its steps are never altered, deleted or added to, except to record its loss and its
   invoice, once each.
 - A new shipment is the next one of an active order, and is marked with the volume's latest release.
-  Its page count is that of its steps, and its charge is theirs plus its handling fee. That's 0, or
-  500 cents if a page is sent again.
+  Its page count is the number of steps that enclose a page, and its charge is its steps' total plus
+  its handling fee. The fee is 0 or 500 cents, and can be 500 only if a page is sent again.
 - A firm is charged for an edition of a page at most once.
 - An order starts at a release that has been entered, or at 0. It can be paused, or withdrawn before
   its first shipment, but never moves to another firm, volume or start.
@@ -226,7 +228,8 @@ in which pages are listed, and who may see and do what.
 - test/real_size.py runs the built program on releases and checks of 10,000 pages, and on a volume
   with 200,000 changes. slow/longest_history.py, which the gate doesn't run, has 1,400,000. `/owed`
   still slows as a volume's history grows: 25 empty binders take about 2 s at the first size and 15 s
-  at the second, and a request is given 30 s.
+  at the second, and a request is given 30 s. Those orders have had few shipments. One that has been
+  shipped 1,300,000 pages can run out of memory for its packet (see REVIEWS.md).
 - Nothing limits how many checks an order has. That slow script sends 100 of 10,000 pages each. The
   order's packet then takes about 1 s, and withdrawing it takes about 10 s. If they name a lost
   parcel's pages, they're read again for the fee, and the packet takes about 1.5 s.
