@@ -68,3 +68,51 @@ five start as TICKET.md's cases do: packet 1 replaces 1-1, removes 1-2 and adds 
    charges for those pages. The only cure is to withdraw the order before it ships.
 7. **`/owed` also slows with a volume's size.** For 25 empty binders it took 6 s at 20,000 pages and
    18 s at 50,000, and gave 504 at 100,000.
+
+## 2027-01-07, of 6e0a513
+A second review of the same code, on Postgres 15 with four cores, which looked where the first
+didn't. I found one more bug, which takes hundreds or thousands of checks on one order. I found no
+wrong step, charge or fee. I didn't retry the two bugs above, and the code hasn't changed since.
+
+### What I tried
+- Two servers on one database, with eight callers writing and retrying by `Idempotency-Key` for a
+  minute, while Postgres cut their connections some 500 times. Each accepted write was saved once,
+  and the invoices equalled the shipments. Then `pg_dump`, a restore and more work on that data.
+- An upgrade from the build before the fee, with its packet codes, keys and shipments.
+- Races to enter one release, place one order and use one tracking number, and a withdrawal against a
+  shipment. Eight editors at once, and eight firms checking. Four packers on 1,000 firms, beside
+  larger parcels, releases and invoices. One key used by another firm, body, path or token.
+- Releases, parcels, losses and checks of 10,000 pages, read with a firm's own token, on databases of
+  several shapes. A parcel of 300,000 pages. Paging and billing 5,000 firms with 120,000 shipments.
+- Odd titles on the sheet, the filing order of odd labels, malformed checks, and README.md's examples.
+
+### Bugs
+**1. An order with many checks can't be withdrawn, once other firms have sent checks too.**
+- Input: release 1 adds 10,000 pages. 200 firms order with `start_release` 1, and each sends one
+  check after packet 0, of 20 pages picked at random. One more firm orders, and sends 6,000 such
+  checks. Run `analyze`, or wait for Postgres to. Then send `DELETE /orders/:id` for that last order.
+- Right answer: 204. NOTES.md says that an order with no shipments can be withdrawn with its checks,
+  and TICKET.md that it may have any number of them. Without the other 200 firms, the same
+  withdrawal takes 0.3 s.
+- What it did: 503, "it can't be done now", after 30 s, and again after a restart. Nothing is
+  deleted. The firm can pause the order, but can't place it again with another `start_release`.
+- It failed the same way with 1,000 checks of 500 pages beside 50 other firms, and with 200 checks of
+  10,000 pages beside 200. That's only twice what README.md gives as tested. Alone, or beside five
+  other firms, those 200 checks were withdrawn in under 4 s.
+
+### For the owner to decide
+The documents allow each of these, or don't say. I saw them all, and they're numbered on from the
+seven above.
+
+8. **A check with too high an `after_packet` can't be corrected by one with the right number.** Start
+   as TICKET.md's cases do, and ship 1-5 as packet 2, which is still in the post. A check after packet
+   2, the checklist's default, wrongly finds 1-4 missing. The firm corrects it after packet 1, as step
+   1 of "Checking a binder" says. That gets 201, and the checklist after packet 1 shows 1-4@2, but the
+   packet still sends 1-4 for 500 cents. With the findings swapped, 1-4 is missing and nothing is owed.
+   Nothing tells the firm that its correction was overruled.
+9. **One firm's checks can slow `/owed` for staff.** Nothing limits them, and one firm sent 2,000
+   checks of 10,000 pages in eight minutes. The page of `/owed` with its order then took 12 s, and its
+   own packet gave 504. With 1,000 checks, those took 7 s and 13 s.
+10. **A search for a parcel can list everyone's.** For staff, `GET /shipments?tracking=` with an empty
+    value lists all parcels, and so does `?subscriber_id=…`, which that route doesn't have. A script
+    that takes the first item would record the wrong firm's parcel as lost, and a loss is final.
