@@ -197,6 +197,9 @@ pub fn Ledger.part_in_doubt(self) -> History {
     every other in result.findings { one.page != other.page or one == other }
   }
 
+  // However often it has been shipped, at most two of its steps are read.
+  claim every page: Label { result.sent.count(step => step.page == page) <= 2 }
+
   // Without this step, the first claim needs a long search.
   prove every page: Label {
     keeps_pages_whole(@history, @shipped_through, @history.sent, page)

@@ -213,8 +213,7 @@ fn rows_read_so_far(edit tx: Tx) -> Int {
     """))
 }
 
-fn rows_read_for_packet(order_id: Int) -> Int {
-  user = access.office_user()
+fn rows_read_for_packet(order_id: Int, user: User) -> Int {
   db.snapshot(tx => {
     before = rows_read_so_far(edit tx)
     _ = show_packet(user, edit tx, order_id)
@@ -237,13 +236,49 @@ test "a packet reads a few rows for each page, whenever Postgres last sampled th
 
       // Postgres may keep a statement's plan once it has run five times.
       if has_kept_plans {
-        for _ in 0..6 { _ = rows_read_for_packet(earlier) }
+        for _ in 0..6 { _ = rows_read_for_packet(earlier, access.office_user()) }
       }
 
       page_count = 500
       order = order_in_doubt(page_count, checked)
       if sampled is :after_everything { sample_tables() }
-      expect page_count <= rows_read_for_packet(order) <= 20 * page_count
+      expect page_count <= rows_read_for_packet(order, access.office_user()) <= 20 * page_count
+    }
+  })
+}
+
+type Lost = no_parcel | first_parcel | middle_parcel | last_parcel
+
+test "so it does however many parcels the firm has been shipped" {
+  set_time_limit(5m)
+  lost = each(Lost.all)
+  sampled = each(Sampled.never_yet, :before_the_volume, :after_everything)
+  with_server(() => {
+    with db.Pool = db.new_pool(), Db = test_db.of_scene() {
+      _ = order_in_doubt(500, :not_at_all)
+      if sampled is :before_the_volume { sample_tables() }
+
+      (page_count, parcel_count) = (100, 30)
+      (firm, volume) = (add_account("Boyd"), scenes.add_volume("Torts"))
+      order = scenes.order_as(firm.client, firm.id, volume, 0).int_at("id")
+      torts = scenes.Binder { firm, volume, order }
+      parcels = List.filled_by(parcel_count, at => {
+        _ = enter_release(volume, at + 1, all_pages(if at == 0 { "+" } else { "~" }, page_count))
+        torts.ship("B{at}").int_at("id")
+      })
+
+      _ = enter_release(volume, parcel_count + 1, all_pages("~", page_count))
+      match lost {
+        :no_parcel => {}
+        :first_parcel => _ = scenes.lose(parcels[0])
+        :middle_parcel => _ = scenes.lose(parcels[parcel_count / 2])
+        :last_parcel => _ = scenes.lose(parcels[parcel_count - 1])
+      }
+
+      if sampled is :after_everything { sample_tables() }
+      for user in [access.office_user(), access.firm_user(firm.id)] {
+        expect page_count <= rows_read_for_packet(order, user) <= 20 * page_count
+      }
     }
   })
 }
