@@ -174,8 +174,8 @@ Checks and releases:
 
 A packet is worked out from just the pages *in doubt*: those that a release has changed since the
 order's last shipment or its start, those that were in a lost parcel, and those that a check names.
-For each, the steps use at most two of its changes and one check, but every shipment of it. It's
-proved that the other pages are already current, and that leaving the rest out changes no step.
+For each, the steps use at most two of its changes, two of its shipments and one check. It's proved
+that the other pages are already current, and that leaving the rest out changes no step and no fee.
 
 On the way out (src/packets.stet, src/shipments.stet and src/sheets.stet):
 - A packet has the calculation's steps and fee, and the fee changes no step or price. Its page count
@@ -228,8 +228,8 @@ in which pages are listed, and who may see and do what.
 - test/real_size.py runs the built program on releases and checks of 10,000 pages, and on a volume
   with 200,000 changes. slow/longest_history.py, which the gate doesn't run, has 1,400,000. `/owed`
   still slows as a volume's history grows: 25 empty binders take about 2 s at the first size and 15 s
-  at the second, and a request is given 30 s. Those orders have had few shipments. One that has been
-  shipped 1,300,000 pages can run out of memory for its packet (see REVIEWS.md).
+  at the second, and a request is given 30 s.
+- slow/most_parcels.py ships 200 parcels of 10,000 pages on one order.
 - Nothing limits how many checks an order has. That slow script sends 100 of 10,000 pages each. The
   order's packet then takes about 1 s, and withdrawing it takes about 10 s. If they name a lost
   parcel's pages, they're read again for the fee, and the packet takes about 1.5 s.

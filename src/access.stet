@@ -194,9 +194,11 @@ pub fn User.shipments(self) -> sql.Rows<Shipments> {
   if @role is :subscriber { all.where("order_id in (select id from {@orders()})") } else { all }
 }
 
+// With `in`, this would be a join, and Postgres might read all of a page's steps to find its last.
 pub fn User.shipped_steps(self) -> sql.Rows<ShippedSteps> {
   all = ShippedSteps.rows().read_only()
-  if @role is :subscriber { all.where("order_id in (select id from {@orders()})") } else { all }
+  if @role is not :subscriber { return all }
+  all.where("order_id = any(array(select id from {@orders()}))")
 }
 
 pub fn Warehouse.shipments(self) -> sql.Writable<Shipments, sql.Everyone> { Shipments.rows() }

@@ -395,5 +395,17 @@ pub Migrations is db.Schema {
         """,
     ),
     db_rules.drop("shipment_adds_up_in_full"),
+
+    // This finds a page's last step without reading its earlier ones. Postgres takes an order that
+    // it hasn't sampled to have one step, so the key looks as good for that, and this index as good
+    // for finding a parcel's steps. The `+ 0` leaves each statement only one of them.
+    db.step(
+      "index_steps_by_place",
+      """
+        create index concurrently if not exists shipped_step_by_place
+          on shipped_step ((order_id + 0), page, shipment_number)
+        """,
+    ),
+    db.step("drop_steps_by_page", "drop index concurrently if exists shipped_step_by_page"),
   ]
 }

@@ -40,7 +40,9 @@ pub type Ledger {
   }
   // The current pages that the firm has been given are just those from before the last shipment.
   claim every step in @history.sent {
-    if step.put_in is some(release) { release <= @shipped_through }
+    if step.put_in is some(release) {
+      release <= @shipped_through and release <= @through_releases[step.packet]
+    }
   }
   claim every page: Label {
     if edition(@history.changes, page) is some(release) and release <= @shipped_through {
@@ -115,7 +117,18 @@ fn still_counts(history: History, change: Change) -> Bool {
 
 spec fn sent_at(sent: [Sent], page: Label) -> [Sent] { sent.filter(step => step.page == page) }
 
-// `part` has the shipments of the pages in doubt, their changes and findings that still count, and
+// The last step at this page that arrived, and then the last lost one to enclose the page since.
+spec fn steps_that_count(sent: [Sent], page: Label) -> [Sent] {
+  claim every step in result { step.page == page and sent.has(step) }
+  claim result.size <= 2 and result.count(step => not step.is_lost) <= 1
+
+  last = sent.last() else return []
+  earlier = steps_that_count(sent[..sent.size - 1], page)
+  if last.page != page or (last.is_lost and last.put_in is none) { return earlier }
+  if last.is_lost { earlier.filter(step => not step.is_lost) + [last] } else { [last] }
+}
+
+// `part` has the shipments, changes and findings that still count at the pages in doubt, and
 // nothing else. Only each page's own shipments have to be in order, since SQL returns the rest in
 // any order.
 spec fn is_part_in_doubt(part: History, whole: History, shipped_through: Int) -> Bool {
@@ -131,11 +144,23 @@ spec fn is_part_in_doubt(part: History, whole: History, shipped_through: Int) ->
     })
     and every page: Label {
       if is_in_doubt(whole, shipped_through, page) {
-        sent_at(part.sent, page) == sent_at(whole.sent, page)
+        sent_at(part.sent, page) == steps_that_count(whole.sent, page)
       } else {
         sent_at(part.sent, page).is_empty()
       }
     }
+}
+
+// Once the page's current edition has been shipped, each later step there ships it again.
+spec fn is_never_undone(sent: [Sent], page: Label, current: Int?) -> Bool {
+  current is none or every at, step in sent {
+    every earlier in 0..at {
+      step.page != page
+        or sent[earlier].page != page
+        or sent[earlier].put_in != current
+        or step.put_in == current
+    }
+  }
 }
 
 // The step is the one that `whole` calls for at its page.
@@ -178,6 +203,32 @@ spec fn may_become(real: Int?, packet: Int, sent: [Sent], page: Label, found: In
 
 // ## The packet
 
+fn outlasts(earlier: Sent, step: Sent) -> Bool {
+  earlier.page != step.page or (step.is_lost and not earlier.is_lost)
+}
+
+// This is what `packets.last_steps` reads in SQL.
+fn last_steps(sent: [Sent]) -> List<Sent> {
+  claim every page: Label { sent_at(result, page) == steps_that_count(sent, page) }
+
+  var kept = List<Sent>()
+  for at, step in sent {
+    invariant every page: Label { sent_at(kept, page) == steps_that_count(sent[..at], page) }
+
+    if step.is_lost and step.put_in is none { continue }
+    staying = kept.filter(earlier => outlasts(earlier, step))
+    prove every page: Label {
+      sent_at(staying + [step], page) == steps_that_count(sent[..at + 1], page)
+    } by {
+      outlasts_by_page(kept, step, page)
+    }
+
+    kept = staying + [step]
+  }
+
+  kept
+}
+
 // This is what `packets.history_of` reads in SQL.
 pub fn Ledger.part_in_doubt(self) -> History {
   claim is_part_in_doubt(result, @history, @shipped_through)
@@ -200,11 +251,11 @@ pub fn Ledger.part_in_doubt(self) -> History {
   // However often it has been shipped, at most two of its steps are read.
   claim every page: Label { result.sent.count(step => step.page == page) <= 2 }
 
+  sent = last_steps(@history.sent)
+
   // Without this step, the first claim needs a long search.
-  prove every page: Label {
-    keeps_pages_whole(@history, @shipped_through, @history.sent, page)
-  } by {
-    filter_keeps_pages_whole(@history, @shipped_through, @history.sent, page)
+  prove every page: Label { keeps_pages_whole(@history, @shipped_through, sent, page) } by {
+    filter_keeps_pages_whole(@history, @shipped_through, sent, page)
   }
 
   History {
@@ -213,7 +264,7 @@ pub fn Ledger.part_in_doubt(self) -> History {
         and still_counts(@history, change)
     ),
     start_release: @history.start_release,
-    sent: @history.sent.filter(step => is_in_doubt(@history, @shipped_through, step.page)),
+    sent: sent.filter(step => is_in_doubt(@history, @shipped_through, step.page)),
     findings: @history.checked().values(),
   }
 }
@@ -347,6 +398,7 @@ pub fn Ledger.handling_cents(self) -> Int {
   sightings = @history.findings.filter(finding => is_uncorrected(@history, finding))
 
   prove every earlier: Sent { gone.has(earlier) == is_reported_gone(@history, earlier) } by {
+    part_reads_the_same(part, @history, @shipped_through, earlier.page)
     gone_from_whole(part, @history, @shipped_through, steps, earlier)
   }
 
@@ -570,8 +622,9 @@ spec fn reads_the_same(part: History, whole: History, shipped_through: Int, page
     part.held(page) == whole.held(page)
       and part.stray_at(page) == whole.stray_at(page)
       and newest_change(part.changes, page) == newest_change(whole.changes, page)
-      and every release: Int {
-        part.was_shipped(page, release) == whole.was_shipped(page, release)
+      and if edition(whole.changes, page) is some(release) {
+        last_shipment(part.sent, page, release) == last_shipment(whole.sent, page, release)
+          and part.was_shipped(page, release) == whole.was_shipped(page, release)
       }
   } else {
     part.held(page) is none and part.stray_at(page) is none and edition(part.changes, page) is none
@@ -580,12 +633,17 @@ spec fn reads_the_same(part: History, whole: History, shipped_through: Int, page
 
 proof fn part_reads_the_same(part: History, whole: History, shipped_through: Int, page: Label) {
   require is_part_in_doubt(part, whole, shipped_through), has_no_ties(whole.changes)
+  require is_in_turn(whole.sent), is_never_undone(whole.sent, page, edition(whole.changes, page))
   claim reads_the_same(part, whole, shipped_through, page)
 
   filed_by_page(part.baseline(page), part.sent)
-  filed_by_page(whole.baseline(page), whole.sent)
   stray_by_page(part.baseline(page), part.sent)
-  stray_by_page(whole.baseline(page), whole.sent)
+  last_shipment_by_page(part.sent, page, edition(whole.changes, page))
+  two_steps_file_the_same(whole.baseline(page), whole.sent)
+  if edition(whole.changes, page) is some(release) {
+    two_steps_have_the_last_shipment(whole.sent, page, release)
+  }
+
   if is_in_doubt(whole, shipped_through, page) {
     same_newest(part.changes, whole.changes, page)
     same_newest(
@@ -610,6 +668,37 @@ proof fn filter_keeps_pages_whole(whole: History, shipped_through: Int, sent: [S
 
   if not sent.is_empty() {
     filter_keeps_pages_whole(whole, shipped_through, sent[..sent.size - 1], page)
+  }
+}
+
+proof fn outlasts_by_page(kept: [Sent], step: Sent, page: Label) {
+  claim sent_at(kept.filter(earlier => outlasts(earlier, step)), page)
+    == if page != step.page {
+      sent_at(kept, page)
+    } else if step.is_lost {
+      sent_at(kept, page).filter(earlier => not earlier.is_lost)
+    } else {
+      []
+    }
+
+  if not kept.is_empty() { outlasts_by_page(kept[..kept.size - 1], step, page) }
+}
+
+proof fn two_steps_file_the_same(base: Baseline, sent: [Sent]) {
+  require is_in_turn(sent)
+  claim filed(base, sent) == filed(base, steps_that_count(sent, base.page))
+  claim stray(base, sent) == stray(base, steps_that_count(sent, base.page))
+
+  if not sent.is_empty() { two_steps_file_the_same(base, sent[..sent.size - 1]) }
+}
+
+proof fn two_steps_have_the_last_shipment(sent: [Sent], page: Label, release: Int) {
+  require is_never_undone(sent, page, release)
+  claim last_shipment(sent, page, release)
+    == last_shipment(steps_that_count(sent, page), page, release)
+
+  if not sent.is_empty() {
+    two_steps_have_the_last_shipment(sent[..sent.size - 1], page, release)
   }
 }
 
@@ -766,6 +855,7 @@ proof fn gone_from_whole(
   earlier: Sent,
 ) {
   require is_part_in_doubt(part, whole, shipped_through), is_in_turn(whole.sent)
+  require reads_the_same(part, whole, shipped_through, earlier.page)
   require every step: Step { steps.has(step) == is_called_for(whole, step) }
   require if edition(whole.changes, earlier.page) is some(release) {
     is_left_alone(whole.baseline(earlier.page), whole.sent, release)
@@ -777,11 +867,8 @@ proof fn gone_from_whole(
     }) and not counts(earlier, part.baseline(earlier.page)))
 
   (page, put_in) = (earlier.page, earlier.put_in)
-  last_shipment_by_page(part.sent, page, put_in)
-  last_shipment_by_page(whole.sent, page, put_in)
   last_shipment_is_latest(whole.sent, page, put_in)
   if last_finding(whole.findings, page) is some(finding) {
-    prove last_shipment(part.sent, page, put_in) == last_shipment(whole.sent, page, put_in)
     if is_reported_gone(whole, earlier) {
       prove whole.held(page) != put_in
       prove steps.has(Step { page, take_out: whole.held(page), put_in, is_resent: true, cents: 0 })

@@ -41,7 +41,13 @@ pub fn last_findings(edit tx: Tx, user: User, order: Order, through: Int) -> Lis
 // The order's last packet left its binder current, and it began so. A page can only have gone out
 // of date since then if a later release changed it, it was in a parcel that's lost, or a check
 // names it. in_doubt.stet proves that, so a change to these queries needs the same change there.
-fn pages_in_doubt(edit tx: Tx, user: User, order: Order, checked: [Label]) -> List<Label> {
+fn pages_in_doubt(
+  edit tx: Tx,
+  user: User,
+  order: Order,
+  lost: [Int],
+  checked: [Label],
+) -> List<Label> {
   shipped_through = tx.one<Int>("""
     select through_release from {user.shipments()} where order_id = {order.id}
     order by number desc limit 1
@@ -49,41 +55,59 @@ fn pages_in_doubt(edit tx: Tx, user: User, order: Order, checked: [Label]) -> Li
     else order.start_release
 
   // `release > 0` lets Postgres use the index page_change_since. Without `distinct`, the union
-  // would sort every change.
+  // would sort every change. `lateral` with `offset 0` makes it read just the lost parcels' steps.
   tx.all<Label>("""
     select distinct page from {access.page_changes()}
     where volume_id = {order.volume_id} and release > {shipped_through} and release > 0
     union
-    select step.page from {user.shipments()} parcel join {user.shipped_steps()} step
-      on step.order_id = parcel.order_id and step.shipment_number = parcel.number
-    where parcel.order_id = {order.id} and parcel.lost_at is not null
+    select distinct step.page from unnest({lost}::bigint[]) parcel (number)
+    cross join lateral (
+      select * from {user.shipped_steps()} found
+      where found.order_id = {order.id} and found.shipment_number = parcel.number offset 0) step
     union
     select unnest({checked}::text[])
     """)
 }
 
+// The last step at each of these pages that arrived, and then the last in a `lost` parcel to
+// enclose the page since. There's a second lookup only if the first one finds a lost step.
+//
+// `lateral` and `+ 0` make Postgres look each page up by the index shipped_step_by_place.
+fn last_steps(edit tx: Tx, user: User, order: Order, labels: [Label], lost: [Int]) -> List<Sent> {
+  tx.all<Sent>("""
+    select step.packet, wanted.page, step.put_in, step.packet = any({lost}) as is_lost
+    from unnest({labels}::text[]) wanted (page)
+    cross join lateral (
+      select found.shipment_number as packet, found.put_in from {user.shipped_steps()} found
+      where found.order_id + 0 = {order.id} and found.page = wanted.page
+        and (found.shipment_number <> all({lost}) or found.put_in is not null)
+      order by found.shipment_number desc limit 1) latest
+    cross join lateral (
+      select latest.packet, latest.put_in
+      union all (
+        select found.shipment_number, found.put_in from {user.shipped_steps()} found
+        where found.order_id + 0 = {order.id} and found.page = wanted.page
+          and found.shipment_number <> all({lost}) and latest.packet = any({lost})
+        order by found.shipment_number desc limit 1)) step
+    order by step.packet
+    """)
+}
+
 // Each page's step depends on that page's history alone, so the settled pages are left out. Of its
-// changes, only two count: the last before the order began, and the last since. Of its findings,
+// changes, only two count: the last before the order began, and the last since. So do two of its
+// shipments: the last that arrived, and the last lost one to enclose it since. Of its findings,
 // only one does.
 fn history_of(edit tx: Tx, user: User, order: Order) -> History {
+  lost = tx.all<Int>(
+    "select number from {user.shipments()} where order_id = {order.id} and lost_at is not null"
+  )
+
   findings = last_findings(edit tx, user, order, through: Int.max_value())
-  in_doubt = pages_in_doubt(edit tx, user, order, findings.map(finding => copy finding.page))
+  in_doubt = pages_in_doubt(edit tx, user, order, lost, findings.map(finding => copy finding.page))
   at_start = volumes.last_changes(edit tx, order.volume_id, in_doubt, through: order.start_release)
   newest = volumes.last_changes(edit tx, order.volume_id, in_doubt, through: Int.max_value())
   changes = at_start + newest.filter(change => change.release > order.start_release)
-
-  // `lateral` with `offset 0` makes Postgres look each page up by the index.
-  sent = tx.all<Sent>("""
-    select step.shipment_number as packet, step.page, step.put_in, step.shipment_number in (
-      select number from {user.shipments()} parcel
-      where parcel.order_id = {order.id} and parcel.lost_at is not null) as is_lost
-    from unnest({in_doubt}::text[]) wanted (page)
-    cross join lateral (
-      select * from {user.shipped_steps()} found
-      where found.order_id = {order.id} and found.page = wanted.page offset 0) step
-    order by step.shipment_number
-    """)
-
+  sent = last_steps(edit tx, user, order, in_doubt, lost)
   History { changes, start_release: order.start_release, sent, findings }
 }
 

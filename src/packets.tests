@@ -143,6 +143,23 @@ test "so it does when a page was in three parcels, and the second is lost" {
   ])
 }
 
+test "so it does when a page's later parcels are all lost, and the last of them removed it" {
+  reprint = Write.release([:replace, none, none, none])
+  check_against_ledger(each(0, 1, 2), [
+    :ship,
+    reprint,
+    :ship,
+    reprint,
+    :ship,
+    :release([:remove, none, none, none]),
+    :ship,
+    :lose(0),
+    :lose(1),
+    :lose(2),
+    :ship,
+  ])
+}
+
 test "so it does when a page is checked again and again, after earlier and later packets" {
   check_against_ledger(each(1, 2), [
     :report(0, :c, none),
