@@ -65,11 +65,11 @@ test "checks are listed oldest first, and each shows its pages in filing order" 
     first = tax.send_check(2, "1-10@3 1-3@null 1-2@1")
     summary = `{"id":1,"order_id":1,"after_packet":2,"page_count":3,"checked_at":`
       + first.json_at("checked_at")
-    expect first.status() == 201 and first.body == summary + "}"
+    expect first.status() == 201 and first.body == summary + `,"overruled":[]}`
 
     second = tax.send_check(0, "1-1@null", by: admin())
     listed = tax.firm.client.get("/orders/{tax.order}/checks")
-    expect listed.json_at("items") == "[{first.body},{second.body}]"
+    expect listed.json_at("items") == "[{first.body},{second.body}]".replace(`,"overruled":[]`, "")
 
     shown = tax.firm.client.get("/checks/1")
     expect shown.body.starts_with(summary + `,"pages":[`)
@@ -259,5 +259,58 @@ test "a check mends a binder whose start_release was too high, at each release's
     tax = Binder { firm, volume, order }
     _ = tax.send_check(0, "1-1@1 1-2@1 1-4@null")
     expect steps_in(tax.packet()) == ["1-1: 1>2, 20", "1-2: 1>0, 0", "1-4: 0>2, 20"]
+  })
+}
+
+// ## A check that's overruled
+
+// Packet 1 replaces 1-1, removes 1-2 and adds 1-4. Packet 2 adds 1-5.
+fn after_second_packet() -> Binder {
+  tax = after_first_packet()
+  _ = (enter_release(tax.volume, 3, "+1-5"), tax.ship("T2"))
+  tax
+}
+
+test "a firm is told that its correction is overruled, and after which packet to make it" {
+  with_server(() => {
+    tax = after_second_packet()
+    expect tax.send_check(2, "1-4@null").json_at("overruled") == "[]"
+
+    correction = tax.send_check(1, "1-4@2 1-3@null")
+    expect correction.status() == 201
+    expect correction.json_at("overruled") == `[{"page":"1-4","after_packet":2}]`
+    expect steps_in(tax.packet()) == ["1-3: 0>1, 10", "1-4: 0>2, 0"]
+    expect tax.packet().int_at("cents") == 510
+
+    expect tax.send_check(2, "1-4@2").json_at("overruled") == "[]"
+    expect steps_in(tax.packet()) == ["1-3: 0>1, 10"] and tax.packet().int_at("cents") == 10
+  })
+}
+
+test "overruled pages are in filing order, with the highest packet, and go by this order alone" {
+  with_server(() => {
+    tax = after_second_packet()
+    _ = tax.send_check(2, "1-1@null")
+    expect tax.send_check(1, "1-3@null 1-1@null").json_at("overruled")
+      == `[{"page":"1-1","after_packet":2}]`
+    expect tax.send_check(0, "1-3@1 1-2@1 1-1@1").json_at("overruled")
+      == `[{"page":"1-1","after_packet":2},{"page":"1-3","after_packet":1}]`
+
+    firm = add_account("Boyd")
+    order = scenes.order_as(firm.client, firm.id, tax.volume, 1).int_at("id")
+    other = Binder { firm, volume: tax.volume, order }
+    expect other.send_check(0, "1-3@1 1-2@1 1-1@1").json_at("overruled") == "[]"
+  })
+}
+
+test "a check that's repeated under its key gets its first reply, whatever has overruled it since" {
+  with_server(() => {
+    tax = after_second_packet()
+    clerk = tax.firm.client.with_header("idempotency-key", "check")
+    _ = tax.send_check(2, "1-4@null")
+    first = tax.send_check(1, "1-4@2 1-3@null", by: clerk)
+    _ = tax.send_check(2, "1-3@1")
+    expect first.int_at("overruled.size") == 1
+    expect tax.send_check(1, "1-4@2 1-3@null", by: clerk).body == first.body
   })
 }
