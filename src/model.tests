@@ -257,6 +257,18 @@ fn Order.ship(edit self, packed: Packed, volume: Volume, edit firm: Firm) {
 
 // ## Checks
 
+// Each page that an earlier check names after a higher packet, as "page packet".
+fn Order.overruled(self, report: Report) -> List<Text> {
+  named = labels.filter(page => report.found.any(found => found.page == page))
+  named.filter_map(page => {
+    higher = @reports.filter(earlier => {
+      earlier.after_packet > report.after_packet and earlier.found.any(found => found.page == page)
+    })
+
+    "{page} {try higher.map(earlier => earlier.after_packet).max()}"
+  })
+}
+
 fn Order.send(edit self, report: Report, volume: Volume) {
   through = @parcels.get(report.after_packet - 1)?.through else @start_release
   so_far = volume.after_release[..through + 1]
@@ -272,6 +284,11 @@ fn Order.send(edit self, report: Report, volume: Volume) {
     expect reply.status() == 400
   } else {
     expect reply.status() == 201
+    told = scenes.items_at(reply, "overruled", at => {
+      "{reply.text_at("{at}.page")} {reply.int_at("{at}.after_packet")}"
+    })
+
+    expect told == @overruled(report)
     @reports.push(report)
   }
 }

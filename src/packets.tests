@@ -112,8 +112,14 @@ fn check_against_ledger(start: Nth, writes: [Write]) {
         :report(back, leaf, release) => {
           after_packet = max(parcels.size - back, 0)
           found = "{leaf.name}@{release.map(n => "{n}") else "null"}"
-          if tax.send_check(after_packet, found).status() == 409 { continue }
-          ledger.add_check(after_packet, [Finding { after_packet, page: leaf.name, release }])
+          reply = tax.send_check(after_packet, found)
+          if reply.status() == 409 { continue }
+          finding = Finding { after_packet, page: leaf.name, release }
+          ledger.add_check(after_packet, [finding])
+
+          // Either the packet goes by what the firm found, or the firm is told that it doesn't.
+          expect ledger.part_in_doubt().findings.has(finding)
+            == (reply.int_at("overruled.size") == 0)
         }
       }
 
