@@ -66,6 +66,8 @@
   another. An order with no shipments can still be withdrawn, and its checks go with it.
 - A check counts from just after packet `after_packet`, whenever it reaches us. Checks at the same
   place go in the order received.
+- Only the reply to a new check has `overruled`. A repeat under an `Idempotency-Key` gets the list as
+  it first was.
 - At each page that it names, it overrules everything earlier, including lost parcels and what they
   may have left, even if the loss is recorded afterward. Higher-numbered packets count on top of it.
 - If a check found the current edition, a later lost parcel that held it again isn't made up for. A

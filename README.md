@@ -78,6 +78,12 @@ even if the binder was supposed to start with it. A check is final, and is corre
 Send a firm's checks in the order that they were made: one that comes late changes the checklist
 that a later one was compared with.
 
+**Read `overruled` in the reply to a check.** It lists, in filing order, each of the check's pages
+that an earlier check on the order names after a higher packet, whatever either found. Each has the
+`page`, and the highest such `after_packet`. The check is saved, but at those pages the packet's
+steps still go by the earlier one. **Such a page is corrected by a check after that packet, once the
+firm has filed it.** The list is empty if there are none.
+
 ### The handling fee
 **A parcel that sends a page again because a check found it missing or out of date costs 500 cents
 for the handling.** The pages are still free. There's one fee for the parcel, however many pages and
@@ -167,8 +173,8 @@ Checks and releases:
   reach us in the order that they were made, and that the checklist hasn't changed since the firm
   got it. A page that's also checked after a later packet goes by that check.
 - A check changes no step at a page that it doesn't name, and nothing that has been shipped.
-- Which checks are refused, and the checklist that the route shows, are only tested. The proofs take
-  it that a check names no edition from after its packet.
+- Which checks are refused, the `overruled` list, and the checklist that the route shows are only
+  tested. The proofs take it that a check names no edition from after its packet.
 - A release's changes are found sound exactly when they add only missing pages, replace or remove
   only pages that are there, and name no page twice.
 

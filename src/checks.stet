@@ -7,6 +7,7 @@ import server/db { Page, Tx }
 import server/http { Created }
 import server/owned
 import server/row
+import server/row_ids
 import server/verbs { Verbs }
 import ./access { Buyer, User }
 import ./catch_up { History, Sent }
@@ -93,6 +94,14 @@ data Check is Json, Row {
   checked_at: Moment,
 }
 
+// A page of a check that an earlier check names after a higher packet, and the highest of those.
+data Overruled is Json, Row { page: Label, after_packet: Int }
+
+// The labels are the caller's own, so a repeat of the request may always show them.
+Overruled is row_ids.Searchable { skip page }
+
+data Receipt is Json { summary: format.Flat<Check>, overruled: List<Overruled> }
+
 data EntryRow is Row { check_id: Int, order_id: Int, after_packet: Int, entry: Entry }
 
 // Fails with 400 if an entry has no `release`, or repeats a page.
@@ -131,8 +140,26 @@ fn first_unprinted(edit tx: Tx, volume_id: Int, entries: [Entry], through: Int) 
     """)
 }
 
-// Nothing is sent from here. The order's next packet puts right whatever was found.
-fn record_check(buyer: Buyer, edit tx: Tx, id: Int, new: NewCheck) -> Created<Check> {
+// Returns them in filing order. `lateral` makes Postgres look each page up by the index
+// checked_page_by_place.
+fn overruled_among(edit tx: Tx, user: User, saved: Check, entries: [Entry]) -> List<Overruled> {
+  labels = entries.map(entry => copy entry.page)
+  var overruled = tx.all<Overruled>("""
+    select wanted.page, higher.after_packet from unnest({labels}::text[]) wanted (page)
+    cross join lateral (
+      select found.after_packet from {user.checked_pages()} found
+      where found.order_id = {saved.order_id} and found.page = wanted.page
+        and found.after_packet > {saved.after_packet}
+      order by found.after_packet desc limit 1) higher
+    """)
+
+  overruled.sort_by(entry => pages.filing_key(entry.page))
+  overruled
+}
+
+// Nothing is sent from here. The order's next packet puts right whatever was found, except at the
+// pages that the reply lists as overruled.
+fn record_check(buyer: Buyer, edit tx: Tx, id: Int, new: NewCheck) -> Created<Receipt> {
   order = error.found(tx.find<Order>(buyer.user.orders(), id))
   through = through_release(edit tx, buyer.user, order, new.after_packet)
   entries = read_entries(new.pages)
@@ -155,8 +182,9 @@ fn record_check(buyer: Buyer, edit tx: Tx, id: Int, new: NewCheck) -> Created<Ch
     entry,
   })
 
+  overruled = overruled_among(edit tx, buyer.user, saved, entries)
   _ = tx.insert_all(buyer.checked_pages(), rows)
-  Created(saved)
+  Created(Receipt { summary: format.Flat(saved), overruled })
 }
 
 fn list_checks(user: User, edit tx: Tx, id: Int, paging: owned.Wanted<100>) -> Page<Check> {

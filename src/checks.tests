@@ -1,4 +1,5 @@
 import keys
+import server/db { Db }
 import server/scenarios
 import server/test_db
 import ./scenes {
@@ -312,5 +313,50 @@ test "a check that's repeated under its key gets its first reply, whatever has o
     _ = tax.send_check(2, "1-3@1")
     expect first.int_at("overruled.size") == 1
     expect tax.send_check(1, "1-4@2 1-3@null", by: clerk).body == first.body
+  })
+}
+
+// An order for a new volume. Each of its checks follows packet 1, and finds every page missing.
+fn often_checked(page_count: Int, check_count: Int) -> Binder {
+  (firm, volume) = (add_account("Ames"), scenes.add_volume("Tax"))
+  _ = enter_release(volume, 1, scenes.all_pages("+", page_count))
+  order = scenes.order_as(firm.client, firm.id, volume, 0).int_at("id")
+  tax = Binder { firm, volume, order }
+  _ = tax.ship("T{order}")
+  missing = List.filled_by(page_count, page => "{page}@null").join(" ")
+  for _ in 0..check_count { _ = tax.send_check(1, missing) }
+  tax
+}
+
+test "finding what's overruled reads a few rows for each page, however many checks there are" {
+  sampled = each(scenes.Sampled.all)
+  with_server(() => {
+    with db.Pool = db.new_pool(), Db = test_db.of_scene() {
+      _ = often_checked(if sampled is :when_tiny { 20 } else { 500 }, 2)
+      if sampled is :when_tiny | :before_the_volume { scenes.sample_tables() }
+
+      page_count = 100
+      Binder { firm, order, .. } = often_checked(page_count, 30)
+      if sampled is :after_everything { scenes.sample_tables() }
+
+      entries = List.filled_by(page_count, page => Entry { page: "{page}", release: none })
+      saved = Check {
+        id: 33,
+        order_id: order,
+        after_packet: 0,
+        page_count,
+        checked_at: Clock.now(),
+      }
+
+      for user in [access.office_user(), access.firm_user(firm.id)] {
+        (listed, rows_read) = db.snapshot(tx => {
+          before = scenes.rows_read_so_far(edit tx)
+          overruled = overruled_among(edit tx, user, saved, entries)
+          (overruled.size, scenes.rows_read_so_far(edit tx) - before)
+        })
+
+        expect listed == page_count and rows_read <= 5 * page_count
+      }
+    }
   })
 }

@@ -1,11 +1,12 @@
 import keys
 import server/db { Db }
-import server/row
 import server/scenarios
 import server/test_db
 import ./in_doubt { Ledger }
 import ./pages { Action, Edit }
-import ./scenes { add_account, enter_release, test_keys, with_server }
+import ./scenes {
+  Sampled, add_account, all_pages, sample_tables, enter_release, test_keys, with_server,
+}
 
 with scenarios
 with Keys, keys.KeyChecks = test_keys()
@@ -197,13 +198,6 @@ test "so it does when a lost page turns up, and then goes missing" {
 }
 
 // ## How much Postgres reads
-// It plans a statement from its last sample of each table, and may keep that plan as they grow.
-
-type Sampled = never_yet | when_tiny | before_the_volume | after_everything
-
-fn all_pages(action: Str, count: Int) -> Text {
-  List.filled_by(count, page => "{action}{page}").join(" ")
-}
 
 type Checked = not_at_all | at_the_start | after_the_loss
 
@@ -228,24 +222,12 @@ fn order_in_doubt(page_count: Int, checked: Checked) -> Int {
   order
 }
 
-// Counts rows and index entries, in all of the tables.
-fn rows_read_so_far(edit tx: Tx) -> Int {
-  row.required(tx.one<Int>("""
-    select coalesce(sum(pg_stat_get_xact_tuples_returned(oid)), 0)::bigint from pg_class
-    where relnamespace = 'public'::regnamespace
-    """))
-}
-
 fn rows_read_for_packet(order_id: Int, user: User) -> Int {
   db.snapshot(tx => {
-    before = rows_read_so_far(edit tx)
+    before = scenes.rows_read_so_far(edit tx)
     _ = show_packet(user, edit tx, order_id)
-    rows_read_so_far(edit tx) - before
+    scenes.rows_read_so_far(edit tx) - before
   })
-}
-
-fn sample_tables() {
-  db.transaction(tx => tx.execute("analyze page_change, shipped_step, checked_page"))
 }
 
 test "a packet reads a few rows for each page, whenever Postgres last sampled the tables" {

@@ -2,7 +2,8 @@
 // and clock.
 import json
 import keys { FakeKeys }
-import server/db { Schema }
+import server/db { Schema, Tx }
+import server/row
 import server/scenarios { Reply, TestClient, as_user }
 import server/test_db
 import ./database
@@ -152,4 +153,25 @@ pub fn billable(by: TestClient, query: Str = "") -> List<Text> {
 pub fn owed_in(reply: Reply) -> List<Text> {
   fields = ["order.id", "new_pages", "resent_pages", "removals", "cents"]
   items_at(reply, "items", at => fields.map(name => reply.json_at("{at}.{name}")).join(" "))
+}
+
+// ## How much Postgres reads
+// It plans a statement from its last sample of each table, and may keep that plan as they grow.
+
+pub type Sampled = never_yet | when_tiny | before_the_volume | after_everything
+
+pub fn sample_tables() {
+  db.transaction(tx => tx.execute("analyze page_change, shipped_step, checked_page"))
+}
+
+// Counts rows and index entries, in all of the tables.
+pub fn rows_read_so_far(edit tx: Tx) -> Int {
+  row.required(tx.one<Int>("""
+    select coalesce(sum(pg_stat_get_xact_tuples_returned(oid)), 0)::bigint from pg_class
+    where relnamespace = 'public'::regnamespace
+    """))
+}
+
+pub fn all_pages(action: Str, count: Int) -> Text {
+  List.filled_by(count, page => "{action}{page}").join(" ")
 }

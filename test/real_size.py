@@ -159,6 +159,8 @@ def largest_checks():
 
     for _ in range(10):
         check(order, 1, pages, None)
+    overruled = check(order, 0, pages[::-1], 2)["overruled"]
+    assert overruled == [{"page": page, "after_packet": 1} for page in pages]
     assert checklist(order) == []
     assert call("GET", f"/owed?volume_id={volume}")["items"][0]["resent_pages"] == MOST_CHANGES
     assert ship(order)["cents"] == HANDLING_FEE
