@@ -1,0 +1,57 @@
+import keys
+import server/scenarios { anonymous }
+import ./scenes { admin, enter_release, test_keys, with_server }
+
+with scenarios
+with Keys, keys.KeyChecks = test_keys()
+
+// Two firms have a parcel each, with the tracking numbers T1 and T2.
+fn two_parcels() {
+  for at, name in ["Ames", "Boyd"] {
+    tax = scenes.first_order(name)
+    _ = (enter_release(tax.volume, 2, "~1"), tax.ship("T{at + 1}"))
+  }
+}
+
+fn trackings(query: Str) -> List<Text> {
+  reply = admin().get("/shipments{query}")
+  scenes.items_at(reply, "items", at => reply.text_at("{at}.tracking"))
+}
+
+test "a search lists just the parcel that was asked for, and paging lists them all" {
+  with_server(() => {
+    two_parcels()
+    expect trackings("?tracking=T1") == ["T1"] and trackings("?tracking=T3").is_empty()
+    expect trackings("") == ["T1", "T2"] and trackings("?limit=1") == ["T1"]
+    next = admin().get("/shipments?limit=1").text_at("next")
+    expect trackings("?limit=1&after={next}") == ["T2"]
+
+    for query in ["?", "?after=", "?&limit=2&"] { expect trackings(query) == ["T1", "T2"] }
+    expect trackings("?tr%61cking=T2") == ["T2"]
+  })
+}
+
+test "an empty filter, or one that the route doesn't have, is a 400 that names it" {
+  with_server(() => {
+    two_parcels()
+    for (path, field) in [
+      ("/shipments?tracking=", "tracking"),
+      ("/shipments?tracking", "tracking"),
+      ("/shipments?invoice_id=", "invoice_id"),
+      ("/shipments?traking=T1", "traking"),
+      ("/shipments?subscriber_id=2", "subscriber_id"),
+      ("/shipments?limit=1&order_id=1&Tracking=T1", "Tracking"),
+      ("/orders?volume_id=", "volume_id"),
+      ("/owed?order_id=1", "order_id"),
+      ("/billable?subscriber_id=", "subscriber_id"),
+      ("/invoices?volume_id=1", "volume_id"),
+      ("/accounts?role=editor", "role"),
+      ("/orders/1/binder?afterpacket=0", "afterpacket"),
+      ("/orders/1/binder?limit=1", "limit"),
+    ] {
+      refused = admin().get(path)
+      expect refused.status() == 400 and refused.text_at("field") == field
+      expect anonymous().get(path).status() == 401
+    }
+  })
+}
