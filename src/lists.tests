@@ -55,3 +55,49 @@ test "an empty filter, or one that the route doesn't have, is a 400 that names i
     }
   })
 }
+
+// Each list, with its filters.
+const routes: List<(Text, Text)> = [
+  ("/accounts", ""),
+  ("/volumes", ""),
+  ("/volumes/1/releases", ""),
+  ("/orders", "subscriber_id volume_id"),
+  ("/orders/1/checks", ""),
+  ("/shipments", "order_id invoice_id tracking"),
+  ("/owed", "subscriber_id volume_id"),
+  ("/billable", "subscriber_id"),
+  ("/invoices", "subscriber_id"),
+]
+
+// Every list's filters, and what someone might take for one.
+const names: Str = "subscriber_id volume_id order_id invoice_id tracking id after_packet tracking[]"
+
+test "whatever filter is sent to whichever list, it's refused by name, or every item matches it" {
+  with_server(() => {
+    two_parcels()
+    for firm in [2, 3] { _ = admin().post("/invoices", "\{\"subscriber_id\":{firm}}") }
+    for order in [1, 2] {
+      _ = admin().post("/shipments/{order}/loss", "")
+      _ = enter_release(order, 3, "~2")
+      firm = scenes.Account { id: order + 1, client: admin() }
+      tax = scenes.Binder { firm, volume: order, order }
+      _ = (tax.send_check(1, "3@null"), tax.ship("{order + 1}"))
+    }
+
+    for (path, filters) in routes {
+      for name in names.words() {
+        for value in ["", "2"] {
+          reply = admin().get("{path}?{name}={value}")
+          if value.is_empty() or not filters.words().has(name) {
+            expect reply.status() == 400 and reply.text_at("field") == name
+            continue
+          }
+
+          field = if path == "/owed" { "order.{name}" } else { "{name}" }
+          found = scenes.items_at(reply, "items", at => reply.json_at("{at}.{field}"))
+          expect not found.is_empty() and found.all(shown => shown.trim_chars("\"") == value)
+        }
+      }
+    }
+  })
+}
