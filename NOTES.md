@@ -25,8 +25,13 @@
 10. The handling fee changes no step of any packet, and no page's price.
 11. A shipment's `cents` is the sum of its steps' plus one fee at most, and never changes once it's
     recorded.
+12. However many parcels I've been shipped, I can get my next one, with the same steps, prices and
+    fee as the other rules give.
+13. A list never holds an item that doesn't match a filter that I sent.
 
 ## Other rules
+- `after` and `limit` aren't filters. An empty `after` asks for the first page, and the checklist
+  takes neither.
 - A page's label has 1 to 32 letters, digits, dots and hyphens, and case matters. The numbers in it
   sort by value, so 2-9 is filed before 2-10 and 2-010. Those two are different pages. Roman
   numerals sort as letters.

@@ -126,6 +126,9 @@ read the volumes and their own records.
 
 Each of a packet's `steps` has a `page`, and the releases whose editions to `take_out` and `put_in`,
 either of which may be null. A list has `items`, and a `next` to pass as `?after=` if there are more.
+On a list or an order's checklist, an empty filter or a parameter that the route doesn't have is a
+400, whose `field` names it.
+
 A refusal has an `error`, and often a `code`. A write that's repeated within a day with the same
 `Idempotency-Key` header is done once, except that each request for a token gets a new one.
 `GET /healthz` needs no token.

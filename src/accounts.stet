@@ -10,6 +10,7 @@ import server/row
 import server/row_ids { Id }
 import server/verbs { Verbs }
 import ./access { Accounts, Office, Role, User }
+import ./lists { Unfiltered }
 
 pub fn add_routes(edit router: http.Router<Text>) {
   router.change("POST /accounts", add_account)
@@ -31,8 +32,13 @@ fn add_account(office: Office, edit tx: Tx, new: NewAccount) -> Created<Account>
     """)))
 }
 
-fn list_accounts(user: User, edit tx: Tx, paging: owned.Wanted<100>) -> Page<Account> {
-  tx.page<Account>(user.accounts(), "id", paging.page())
+fn list_accounts(
+  user: User,
+  edit tx: Tx,
+  request: http.Request,
+  paging: owned.Wanted<100>,
+) -> Page<Account> {
+  tx.page<Account>(user.accounts(), "id", lists.page(request, Unfiltered {}, paging))
 }
 
 // The account's last token stops working.

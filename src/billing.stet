@@ -9,6 +9,7 @@ import server/row
 import server/verbs { Verbs }
 import ./access { Office, User }
 import ./accounts
+import ./lists
 
 pub fn add_routes(edit router: http.Router<Text>) {
   router.query("GET /billable", list_billable)
@@ -34,6 +35,7 @@ fn list_billable(
   user: User,
   edit tx: Tx,
   filter: Filter,
+  request: http.Request,
   paging: owned.Wanted<100>,
 ) -> Page<Billable> {
   var rows: sql.Rows<Billable> = """
@@ -44,7 +46,7 @@ fn list_billable(
     """
 
   if filter.subscriber_id is some(id) { rows = rows.where("subscriber_id = {id}") }
-  tx.page<Billable>(rows, "subscriber_id", paging.page())
+  tx.page<Billable>(rows, "subscriber_id", lists.page(request, filter, paging))
 }
 
 data NewInvoice is Json { subscriber_id: Int }
@@ -75,9 +77,10 @@ fn list_invoices(
   user: User,
   edit tx: Tx,
   filter: Filter,
+  request: http.Request,
   paging: owned.Wanted<100>,
 ) -> Page<Invoice> {
   var rows = user.invoices()
   if filter.subscriber_id is some(id) { rows = rows.where("subscriber_id = {id}") }
-  tx.page<Invoice>(rows, "id", paging.page())
+  tx.page<Invoice>(rows, "id", lists.page(request, filter, paging))
 }

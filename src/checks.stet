@@ -11,6 +11,7 @@ import server/row_ids
 import server/verbs { Verbs }
 import ./access { Buyer, User }
 import ./catch_up { History, Sent }
+import ./lists { Unfiltered }
 import ./orders { Order }
 import ./packets
 import ./pages { Label }
@@ -64,7 +65,14 @@ fn history_until(edit tx: Tx, user: User, order: Order, packet: Int) -> History 
   History { changes, start_release: order.start_release, sent, findings }
 }
 
-fn show_checklist(user: User, edit tx: Tx, id: Int, place: Place) -> Checklist {
+fn show_checklist(
+  user: User,
+  edit tx: Tx,
+  id: Int,
+  request: http.Request,
+  place: Place,
+) -> Checklist {
+  lists.insist_on(request, place)
   order = error.found(tx.find<Order>(user.orders(), id))
   after_packet = place.after_packet else packets.last_number(edit tx, user, order)
   _ = through_release(edit tx, user, order, after_packet)
@@ -187,9 +195,19 @@ fn record_check(buyer: Buyer, edit tx: Tx, id: Int, new: NewCheck) -> Created<Re
   Created(Receipt { summary: format.Flat(saved), overruled })
 }
 
-fn list_checks(user: User, edit tx: Tx, id: Int, paging: owned.Wanted<100>) -> Page<Check> {
+fn list_checks(
+  user: User,
+  edit tx: Tx,
+  id: Int,
+  request: http.Request,
+  paging: owned.Wanted<100>,
+) -> Page<Check> {
   _ = error.found(tx.find<Order>(user.orders(), id))
-  tx.page<Check>(user.checks().where("order_id = {id}"), "id", paging.page())
+  tx.page<Check>(
+    user.checks().where("order_id = {id}"),
+    "id",
+    lists.page(request, Unfiltered {}, paging),
+  )
 }
 
 data Contents is Json { summary: format.Flat<Check>, pages: List<Entry> }

@@ -8,6 +8,7 @@ import server/owned
 import server/verbs { Verbs }
 import ./access { Buyer, User }
 import ./accounts
+import ./lists
 import ./volumes
 
 pub fn add_routes(edit router: http.Router<Text>) {
@@ -57,8 +58,14 @@ pub fn page_of(edit tx: Tx, user: User, filter: Filter, wanted: PageRequest) -> 
   tx.page<Order>(rows, "subscriber_id, volume_id", wanted)
 }
 
-fn list_orders(user: User, edit tx: Tx, filter: Filter, paging: owned.Wanted<100>) -> Page<Order> {
-  page_of(edit tx, user, filter, paging.page())
+fn list_orders(
+  user: User,
+  edit tx: Tx,
+  filter: Filter,
+  request: http.Request,
+  paging: owned.Wanted<100>,
+) -> Page<Order> {
+  page_of(edit tx, user, filter, lists.page(request, filter, paging))
 }
 
 data Activity is Json { is_active: Bool }

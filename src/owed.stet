@@ -5,6 +5,7 @@ import server/http
 import server/owned
 import server/verbs { Verbs }
 import ./access { User }
+import ./lists
 import ./orders { Filter, Order }
 import ./packets
 
@@ -33,7 +34,13 @@ fn owed_on(edit tx: Tx, user: User, order: Order) -> Owed {
 }
 
 // The pages are short, since each line works out a whole packet.
-fn list_owed(user: User, edit tx: Tx, filter: Filter, paging: owned.Wanted<25>) -> Page<Owed> {
-  listed = orders.page_of(edit tx, user, filter, paging.page())
+fn list_owed(
+  user: User,
+  edit tx: Tx,
+  filter: Filter,
+  request: http.Request,
+  paging: owned.Wanted<25>,
+) -> Page<Owed> {
+  listed = orders.page_of(edit tx, user, filter, lists.page(request, filter, paging))
   Page { items: listed.items.map(order => owed_on(edit tx, user, order)), next: listed.next }
 }

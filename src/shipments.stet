@@ -10,6 +10,7 @@ import server/row_ids { Id }
 import server/verbs { Verbs }
 import ./access { Shipments, User, Warehouse }
 import ./catch_up { Step }
+import ./lists
 import ./orders { Order }
 import ./packets { Packet }
 import ./pages
@@ -129,13 +130,14 @@ fn list_shipments(
   user: User,
   edit tx: Tx,
   filter: Filter,
+  request: http.Request,
   paging: owned.Wanted<100>,
 ) -> Page<Shipment> {
   var rows = user.shipments()
   if filter.order_id is some(id) { rows = rows.where("order_id = {id}") }
   if filter.invoice_id is some(id) { rows = rows.where("invoice_id = {id}") }
   if filter.tracking is some(tracking) { rows = rows.where("tracking = {tracking}") }
-  tx.page<Shipment>(rows, "id", paging.page())
+  tx.page<Shipment>(rows, "id", lists.page(request, filter, paging))
 }
 
 pub data Contents is Json { shipment: Shipment, steps: List<Step> }

@@ -9,6 +9,7 @@ import server/row
 import server/row_ids { Id }
 import server/verbs { Verbs }
 import ./access { Editor, User, Volumes }
+import ./lists { Unfiltered }
 import ./pages { Action, Change, Edit, Label, Mistake, PagePrice }
 
 pub fn add_routes(edit router: http.Router<Text>) {
@@ -39,8 +40,13 @@ fn add_volume(editor: Editor, edit tx: Tx, new: NewVolume) -> Created<Volume> {
   )
 }
 
-fn list_volumes(_: User, edit tx: Tx, paging: owned.Wanted<100>) -> Page<Volume> {
-  tx.page<Volume>(access.volumes(), "id", paging.page())
+fn list_volumes(
+  _: User,
+  edit tx: Tx,
+  request: http.Request,
+  paging: owned.Wanted<100>,
+) -> Page<Volume> {
+  tx.page<Volume>(access.volumes(), "id", lists.page(request, Unfiltered {}, paging))
 }
 
 // ## Releases
@@ -87,9 +93,19 @@ fn add_release(editor: Editor, edit tx: Tx, id: Int, new: NewRelease) -> Created
   Created(release)
 }
 
-fn list_releases(_: User, edit tx: Tx, id: Int, paging: owned.Wanted<100>) -> Page<Release> {
+fn list_releases(
+  _: User,
+  edit tx: Tx,
+  id: Int,
+  request: http.Request,
+  paging: owned.Wanted<100>,
+) -> Page<Release> {
   _ = find(edit tx, id)
-  tx.page<Release>(access.releases().where("volume_id = {id}"), "number", paging.page())
+  tx.page<Release>(
+    access.releases().where("volume_id = {id}"),
+    "number",
+    lists.page(request, Unfiltered {}, paging),
+  )
 }
 
 // ## Pages
