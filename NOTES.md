@@ -28,6 +28,7 @@
 12. However many parcels I've been shipped, I can get my next one, with the same steps, prices and
     fee as the other rules give.
 13. A list never holds an item that doesn't match a filter that I sent.
+14. Packers who work at once never record one packet twice, or one that has gone stale.
 
 ## Other rules
 - `after` and `limit` aren't filters. An empty `after` asks for the first page, and the checklist
@@ -45,6 +46,8 @@
 - The warehouse records a parcel before it leaves. If a release, a loss or a check has changed the
   packet since it was packed, even just its fee, the shipment is refused with `stale_packet`, and is
   packed again.
+- A release, loss, check or pause that comes while a parcel is being recorded waits for it, if it's
+  for that volume or order, and then counts toward the next packet.
 - A packet that only removes pages is still shipped, for its instructions, and is free.
 - A parcel counts as filed until it's recorded as lost, which can be at any time, even after later
   ones. The next packet then fills the gaps.

@@ -197,6 +197,13 @@ On the way out (src/packets.stet, src/shipments.stet and src/sheets.stet):
   with its fee, "Add" or "Replace", the note on a free page and the order of the lines are only
   tested.
 
+When writes overlap (src/main.stet and src/shipments.stet):
+- `POST /shipments` works its packet out only after it has locked that order, and locked its volume
+  against releases.
+- No route saves a shipment, a loss, a check, a release or an invoice without first asking for its
+  kind of lock, in the same transaction. That the others lock the right row before they read, and
+  that the locks in src/locks.stet keep writers apart, are only tested.
+
 ### Checked by the database at each write
 These hold for any program's statements, unless it turns off or drops the triggers
 (src/database.stet).
@@ -230,6 +237,10 @@ in which pages are listed, and who may see and do what.
   about. It also counts the rows that Postgres reads for a packet, with fresh and stale statistics.
 - src/main.tests tries each route as the wrong firm and in the wrong role, and injects races,
   crashes and lost replies. It tries some of the possible faults, and not all.
+- src/races.tests starts a shipment at each point of a release, a loss, a check, a pause, a
+  withdrawal or the same shipment, and the reverse. It also checks that different firms' writes never
+  make each other start again. In test/packers.py, eight packers record parcels of 20,000 pages at
+  once, and sixteen of 10,000. On four cores, none waits more than about 4 s.
 - src/privacy.tests checks that a firm gets the same replies whether or not another has had a
   shipment, a loss or an invoice, or has paused, whichever volume it has ordered and whatever its
   check found. It doesn't compare how long they take, or the ids of later shipments, invoices and

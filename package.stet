@@ -7,6 +7,7 @@ limits src/main.stet
 
   // One file says which rows a statement can reach. Plain SQL can reach any (stet doc POSTGRES).
   only src/access may use server/tables
+  only src/locks may use src/access.User.lockable_orders
   nobody may use db.unchecked
 
   // A list gets its paging from there, so none can ignore a filter that it was sent.

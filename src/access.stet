@@ -169,6 +169,9 @@ fn User.reachable_orders(self) -> sql.Writable<Orders, sql.Everyone> {
   if @role is :subscriber { all.restrict_to("subscriber_id = {@id}") } else { all }
 }
 
+// Only rows that can be written can be locked. package.stet keeps this to locks.stet.
+pub fn User.lockable_orders(self) -> sql.Writable<Orders, sql.Everyone> { @reachable_orders() }
+
 pub fn User.orders(self) -> sql.Rows<Orders> { @reachable_orders().read_only() }
 pub fn Buyer.orders(self) -> sql.Writable<Orders, sql.Everyone> { @user.reachable_orders() }
 

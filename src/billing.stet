@@ -10,6 +10,7 @@ import server/verbs { Verbs }
 import ./access { Office, User }
 import ./accounts
 import ./lists
+import ./locks
 
 pub fn add_routes(edit router: http.Router<Text>) {
   router.query("GET /billable", list_billable)
@@ -55,6 +56,7 @@ data Invoice is Json, Row { id: Int, subscriber_id: Int, cents: Int, issued_at: 
 // Bills all of the firm's shipments that haven't been billed.
 fn issue_invoice(office: Office, edit tx: Tx, new: NewInvoice) -> Created<Invoice> {
   accounts.insist_on_subscriber(edit tx, office.user, new.subscriber_id)
+  locks.on_firm(edit tx, office, new.subscriber_id)
   charges = tx.all<Charge>(
     "select * from {unbilled(office.user)} charge where subscriber_id = {new.subscriber_id}"
   )

@@ -12,6 +12,7 @@ import server/verbs { Verbs }
 import ./access { Buyer, User }
 import ./catch_up { History, Sent }
 import ./lists { Unfiltered }
+import ./locks
 import ./orders { Order }
 import ./packets
 import ./pages { Label }
@@ -168,7 +169,7 @@ fn overruled_among(edit tx: Tx, user: User, saved: Check, entries: [Entry]) -> L
 // Nothing is sent from here. The order's next packet puts right whatever was found, except at the
 // pages that the reply lists as overruled.
 fn record_check(buyer: Buyer, edit tx: Tx, id: Int, new: NewCheck) -> Created<Receipt> {
-  order = error.found(tx.find<Order>(buyer.user.orders(), id))
+  order = error.found(locks.on_order(edit tx, buyer.user, id))
   through = through_release(edit tx, buyer.user, order, new.after_packet)
   entries = read_entries(new.pages)
   if first_unprinted(edit tx, order.volume_id, entries, through) is some(at) {

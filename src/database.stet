@@ -171,8 +171,7 @@ pub Migrations is db.Schema {
     // shipment from being deleted.
     db_rules.on_update("step_is_final", "shipped_step", "false"),
     db_rules.on_delete("step_is_kept", "shipped_step", "false"),
-    // With a join in place of the subquery, this would scan the shipments, and so conflict with
-    // every other packer's.
+    // With a join in place of the subquery, this would scan the shipments.
     db.step(
       "step_comes_with_shipment",
       """

@@ -14,12 +14,24 @@ import ./accounts
 import ./billing
 import ./checks
 import ./database
+import ./locks
 import ./orders
 import ./owed
 import ./packets
 import ./sheets
 import ./shipments
 import ./volumes
+
+// Whichever route makes one of these writes has taken its lock, in the same transaction.
+claim before access.Warehouse.shipments(_) inside db.change { locks.on_order returned _ }
+
+claim before access.Warehouse.shipped_steps(_) inside db.change {
+  locks.against_releases returned _
+}
+
+claim before access.Buyer.checks(_) inside db.change { locks.on_order returned _ }
+claim before access.Editor.releases(_) inside db.change { locks.for_release returned _ }
+claim before access.Office.invoices(_) inside db.change { locks.on_firm returned _ }
 
 fn add_routes(edit router: http.Router<Text>) {
   accounts.add_routes(edit router)
@@ -50,9 +62,9 @@ fn main() {
   // Check the settings first, since a migration can't be undone.
   http_config.validate(host)
 
-  // Transactions behave as if they ran one at a time, across all copies of the server. So what a
-  // handler has checked is still true when it commits.
-  var opened = db.open_from_settings(db.all_serializable())
+  // Serializable transactions would undo each other even for different firms, since Postgres tracks
+  // what they read by index page or by table. Writes take the locks in locks.stet instead.
+  var opened = db.open_from_settings(db.all_read_committed())
   opened.migrate<database.Migrations>()
 
   // Up to four cores serve requests. They share what's created above, and the database's

@@ -9,6 +9,7 @@ import server/verbs { Verbs }
 import ./access { Buyer, User }
 import ./accounts
 import ./lists
+import ./locks
 import ./volumes
 
 pub fn add_routes(edit router: http.Router<Text>) {
@@ -70,7 +71,8 @@ fn list_orders(
 
 data Activity is Json { is_active: Bool }
 
-// A paused order keeps its history, so the firm later catches up from where it stopped.
+// A paused order keeps its history, so the firm later catches up from where it stopped. The
+// update locks the order by itself.
 fn pause_or_resume(buyer: Buyer, edit tx: Tx, id: Int, wanted: Activity) -> Order {
   error.found(
     tx.execute_one<Order>(
@@ -82,6 +84,7 @@ fn pause_or_resume(buyer: Buyer, edit tx: Tx, id: Int, wanted: Activity) -> Orde
 // For an order that was placed by mistake, and its checks go with it. Once it has a shipment, its
 // history has to stay.
 fn withdraw_order(buyer: Buyer, edit tx: Tx, id: Int) {
+  _ = error.found(locks.on_order(edit tx, buyer.user, id))
   if tx.one<Int>("select id from {buyer.user.shipments()} where order_id = {id} limit 1")
       is not none {
     fail error.conflict("the order has shipments, so pause it instead", code: "already_shipped")

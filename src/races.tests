@@ -52,13 +52,18 @@ test "writes for different firms are each done once, and none has to start again
 
 // ## One firm
 
-// Returns both replies. The test is run with the second call starting at every point of the first.
-fn overlap(first: concurrent fn() -> Reply, second: concurrent fn() -> Reply) -> List<Reply> {
-  lag = 4ms * each(-4..24)
-  tasks.map_index(2, i => {
+data Overlap { first: Reply, second: Reply, is_in_order: Bool }
+
+// Returns both replies, and whether the first came first. The test is run many times, with either
+// call starting at each point of the other.
+fn overlap(first: concurrent fn() -> Reply, second: concurrent fn() -> Reply) -> Overlap {
+  lag = 4ms * each(-12..20)
+  ends = tasks.map_index(2, i => {
     scenarios.wait(max(if i == 0 { 0s - lag } else { lag }, 0s))
-    if i == 0 { first() } else { second() }
+    (if i == 0 { first() } else { second() }, Clock.now())
   })
+
+  Overlap { first: ends[0].0, second: ends[1].0, is_in_order: ends[0].1 <= ends[1].1 }
 }
 
 type Meanwhile = release | loss | report | pause | same_packet
@@ -82,9 +87,9 @@ test "a parcel is recorded wholly before whatever would make it stale, or else i
       },
     )
 
-    is_shipped = replies[0].status() == 201
-    expect is_shipped or replies[0].status() == 409
-    expect replies[1].status() == match meanwhile {
+    is_shipped = replies.first.status() == 201
+    expect if is_shipped { replies.is_in_order } else { replies.first.status() == 409 }
+    expect replies.second.status() == match meanwhile {
       :release | :report => 201
       :loss | :pause => 200
       :same_packet => if is_shipped { 409 } else { 201 }
@@ -110,10 +115,10 @@ test "an order is either shipped to or withdrawn, and never both" {
     code = tax.packet().text_at("code")
     replies =
       overlap(() => tax.ship_packed("T1", code), () => admin().delete("/orders/{tax.order}"))
-    if replies[0].status() == 201 {
-      expect replies[1].text_at("code") == "already_shipped"
+    if replies.first.status() == 201 {
+      expect replies.second.text_at("code") == "already_shipped"
     } else {
-      expect replies[0].text_at("code") == "no_standing_order" and replies[1].status() == 204
+      expect replies.first.text_at("code") == "no_standing_order" and replies.second.status() == 204
     }
   })
 }
@@ -123,7 +128,7 @@ test "a check is told that it's overruled exactly if the other was received firs
   with_server(() => {
     tax = scenes.after_first_packet()
     replies = overlap(() => tax.send_check(1, "1-3@null"), () => tax.send_check(0, "1-3@1"))
-    expect (replies[1].int_at("overruled.size") == 1)
-      == (replies[0].int_at("id") < replies[1].int_at("id"))
+    expect (replies.second.int_at("overruled.size") == 1)
+      == (replies.first.int_at("id") < replies.second.int_at("id"))
   })
 }

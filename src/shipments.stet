@@ -11,6 +11,7 @@ import server/verbs { Verbs }
 import ./access { Shipments, User, Warehouse }
 import ./catch_up { Step }
 import ./lists
+import ./locks
 import ./orders { Order }
 import ./packets { Packet }
 import ./pages
@@ -53,11 +54,14 @@ data NewShipment is Json {
 
 data StepRow is Row { order_id: Int, shipment_number: Int, step: Step }
 
+// Returns the order, locked.
 fn matching_order(edit tx: Tx, user: User, new: NewShipment) -> Order {
-  order = tx.one<Order>("""
-    select * from {user.orders()}
+  found = tx.one<Int>("""
+    select id from {user.orders()}
     where subscriber_id = {new.subscriber_id} and volume_id = {new.volume_id}
     """)
+
+  order = (if found is some(id) { locks.on_order(edit tx, user, id) } else { none })
     else fail error.conflict("the firm has no order for that volume", code: "no_standing_order")
 
   if not order.is_active {
@@ -81,10 +85,18 @@ fn record_shipment(warehouse: Warehouse, edit tx: Tx, new: NewShipment) -> Creat
       and saved == owed
   }
 
+  // The packet is only worked out once nothing else can change it.
+  claim before packets.next_for(_, _, asked) {
+    last locks.on_order(_, _, _) returned locked
+      and locked == asked
+      and locks.against_releases(_, asked.volume_id) returned _
+  }
+
   claim if succeeds { save_parcel.calls.size == 1 and save_parcel returned _ }
   claim never uses Db.write except [save_parcel]
 
   order = matching_order(edit tx, warehouse.user, new)
+  locks.against_releases(edit tx, order.volume_id)
   packet = packets.next_for(edit tx, warehouse.user, order)
   if packet.steps.is_empty() {
     fail error.conflict("the binder is up to date", code: "nothing_owed")
@@ -157,6 +169,8 @@ pub fn show_shipment(user: User, edit tx: Tx, id: Int) -> Contents {
 // Nothing is sent from here. The parcel may or may not have been filed, so the order's next packet
 // mends the binder either way. Recording a loss again changes nothing.
 fn record_loss(warehouse: Warehouse, edit tx: Tx, id: Int) -> Shipment {
+  order_id = error.found(tx.find<Shipment>(warehouse.user.shipments(), id)).order_id
+  _ = locks.on_order(edit tx, warehouse.user, order_id)
   error.found(tx.execute_one<Shipment>("""
     update {warehouse.shipments()} set lost_at = coalesce(lost_at, now()) where id = {id}
     returning *

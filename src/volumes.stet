@@ -10,6 +10,7 @@ import server/row_ids { Id }
 import server/verbs { Verbs }
 import ./access { Editor, User, Volumes }
 import ./lists { Unfiltered }
+import ./locks
 import ./pages { Action, Change, Edit, Label, Mistake, PagePrice }
 
 pub fn add_routes(edit router: http.Router<Text>) {
@@ -65,6 +66,7 @@ table explain(mistake: Mistake) -> error.Error {
 }
 
 fn add_release(editor: Editor, edit tx: Tx, id: Int, new: NewRelease) -> Created<Release> {
+  locks.for_release(edit tx, id)
   latest = find(edit tx, id).latest_release
   next = latest + 1
   if new.number != next {
