@@ -1,6 +1,9 @@
 import keys
 import tasks
+import server/db { Db }
+import server/row
 import server/scenarios
+import server/test_db
 import ./scenes { add_account, admin, enter_release, order_as, test_keys, with_server }
 
 with scenarios
@@ -47,5 +50,63 @@ test "when a firm and the office order the same volume at once, there's one orde
     clients = [copy ames.client, admin()]
     statuses = tasks.map_index(2, i => order_as(clients[i], ames.id, volume, 0).status())
     expect statuses.sorted() == [201, 409]
+  })
+}
+
+// ## How much a withdrawal reads
+
+// Adds firms, each with an order for volume 1 and these checks on it.
+fn add_checked_orders(firm_count: Int, check_count: Int, page_count: Int) {
+  db.transaction(tx => tx.execute("""
+    with firm as (
+      insert into account (name, role) select 'A firm', 'subscriber'
+      from generate_series(1, {firm_count}::int) returning id),
+    ordered as (
+      insert into standing_order (subscriber_id, volume_id, start_release)
+      select id, 1, 0 from firm returning id),
+    saved as (
+      insert into binder_check (order_id, after_packet, page_count)
+      select id, 0, {page_count} from ordered, generate_series(1, {check_count}::int) returning *)
+    insert into checked_page
+    select id, order_id, 0, (id * 37 + page) % 10000, null
+    from saved, generate_series(1, {page_count}::int) page order by id
+    """))
+}
+
+// Counts rows, index entries and index blocks. A scan that passes over entries shows only in those.
+fn work_so_far(edit tx: Tx) -> (Int, Int) {
+  blocks = row.required(tx.one<Int>("""
+    select coalesce(sum(pg_stat_get_xact_blocks_fetched(indexrelid)), 0)::bigint from pg_index
+    where indrelid = 'checked_page'::regclass
+    """))
+
+  (scenes.rows_read_so_far(edit tx), blocks)
+}
+
+test "a withdrawal reads each checked page a few times, whoever else has checks, and whenever sampled" {
+  set_time_limit(5m)
+  (other_count, others_pages) = each((1, 20), (1, 2000), (5, 500), (200, 20))
+  (check_count, page_count) = each((400, 20), (50, 200))
+  sampled = each(scenes.Sampled.never_yet, :before_the_volume, :after_everything)
+  with_server(() => {
+    with db.Pool = db.new_pool(), Db = test_db.of_scene() {
+      _ = scenes.add_volume("Tax")
+      add_checked_orders(other_count, 1, others_pages)
+      if sampled is :before_the_volume { scenes.sample_tables() }
+      add_checked_orders(1, check_count, page_count)
+      if sampled is :after_everything { scenes.sample_tables() }
+
+      (rows_read, blocks_read) = db.transaction(tx => {
+        before = work_so_far(edit tx)
+        withdraw_order(access.office_buyer(), edit tx, other_count + 1)
+        after = work_so_far(edit tx)
+        (after.0 - before.0, after.1 - before.1)
+      })
+
+      checked = check_count * page_count
+      expect checked <= rows_read <= 5 * checked
+      expect blocks_read <= 5 * check_count + checked / 20
+      expect test_db.rows("select count(*) from checked_page") == [["{other_count * others_pages}"]]
+    }
   })
 }
