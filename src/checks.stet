@@ -149,15 +149,15 @@ fn first_unprinted(edit tx: Tx, volume_id: Int, entries: [Entry], through: Int) 
     """)
 }
 
-// Returns them in filing order. `lateral` makes Postgres look each page up by the index
-// checked_page_by_place.
+// Returns them in filing order. `lateral` and `+ 0` make Postgres look each page up by the index
+// checked_page_by_page.
 fn overruled_among(edit tx: Tx, user: User, saved: Check, entries: [Entry]) -> List<Overruled> {
   labels = entries.map(entry => copy entry.page)
   var overruled = tx.all<Overruled>("""
     select wanted.page, higher.after_packet from unnest({labels}::text[]) wanted (page)
     cross join lateral (
       select found.after_packet from {user.checked_pages()} found
-      where found.order_id = {saved.order_id} and found.page = wanted.page
+      where found.order_id + 0 = {saved.order_id} and found.page = wanted.page
         and found.after_packet > {saved.after_packet}
       order by found.after_packet desc limit 1) higher
     """)

@@ -406,5 +406,16 @@ pub Migrations is db.Schema {
         """,
     ),
     db.step("drop_steps_by_page", "drop index concurrently if exists shipped_step_by_page"),
+
+    // A withdrawal deletes each check's pages in turn. With a plain index on the order, Postgres
+    // may read all of the order's pages for each check. The `+ 0` leaves it only the key for that.
+    db.step(
+      "index_findings_by_page",
+      """
+        create index concurrently if not exists checked_page_by_page
+          on checked_page ((order_id + 0), page, after_packet, check_id)
+        """,
+    ),
+    db.step("drop_findings_by_place", "drop index concurrently if exists checked_page_by_place"),
   ]
 }

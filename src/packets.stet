@@ -28,12 +28,12 @@ pub data Packet is Json {
   steps: List<Step>,
 }
 
-// The finding that counts at each page, among the checks that follow packets up to `through`. The
-// pages are in reverse, so that Postgres can read them from the index checked_page_by_place.
+// The finding that counts at each page, among the checks that follow packets up to `through`. With
+// `+ 0` and the pages in reverse, Postgres can read them from the index checked_page_by_page.
 pub fn last_findings(edit tx: Tx, user: User, order: Order, through: Int) -> List<Finding> {
   tx.all<Finding>("""
     select distinct on (page) after_packet, page, release from {user.checked_pages()}
-    where order_id = {order.id} and after_packet <= {through}
+    where order_id + 0 = {order.id} and after_packet <= {through}
     order by page desc, after_packet desc, check_id desc
     """)
 }
@@ -121,7 +121,7 @@ fn sightings(edit tx: Tx, user: User, order: Order, gone: [Sent]) -> List<Findin
   tx.all<Finding>("""
     select distinct on (page) after_packet, page, release from (
       select distinct on (page, after_packet) after_packet, page, release
-      from {user.checked_pages()} where order_id = {order.id}
+      from {user.checked_pages()} where order_id + 0 = {order.id}
       order by page desc, after_packet desc, check_id desc) uncorrected
     where release is not null order by page desc, release desc, after_packet desc
     """)

@@ -1,8 +1,18 @@
 #!/usr/bin/env python3
-"""Runs the built server on an order that's withdrawn with thousands of checks, among other firms."""
+"""Runs the built server on an order that's withdrawn with thousands of checks, among other firms.
+
+It can take a minute, so the gate leaves it out. Run `stet build`, and then from the same folder:
+
+    DATA=$(mktemp -d) kit/bin/with-database slow/withdrawal.py
+"""
+import os
 import random
+import sys
 from concurrent.futures import ThreadPoolExecutor
 
+os.environ.setdefault("PROGRAM", "tmp/main")
+os.environ["URL"] = f"http://127.0.0.1:{os.environ.setdefault('PORT', '8089')}"
+sys.path.insert(0, "test")
 from real_size import MOST_CHANGES, call, check, new_order, release, run, run_sql
 
 
