@@ -1,19 +1,15 @@
 # Notes
 
 ## Open questions
-1. Should a check bring the handling fee for a page that was in a lost parcel? The fee's ticket
-   doesn't mention losses, and SPEC.md and rule 3 forbid billing for them, so it doesn't. "The
-   handling fee" below says where the line is drawn.
-2. Should a fee be credited if the parcel that first held its pages is recorded as lost only after
-   the fee's parcel has been shipped? Rule 3 suggests so, but a shipment's charge is final (rule 11)
-   and credits are outside this service. So it stands, and nothing points it out to the office.
+There are none.
 
 ## Rules that must always hold
 1. Following a packet's instructions leaves exactly the current pages in my binder, whether I filed
    all, some or none of each lost parcel, so long as I filed nothing out of turn, or have since
    checked the binder (rule 8).
 2. A packet never includes a page that has since been replaced or removed.
-3. I'm never billed again for pages that I'm owed because a parcel was lost, even as a handling fee.
+3. Once a parcel is recorded as lost, I'm never billed again for the pages that I'm owed because of
+   it, even as a handling fee. This is about recorded losses, so it undoes no earlier shipment's fee.
 4. I'm never billed twice for anything: I pay for an edition of a page when it's first shipped to me
    and never again, and a charge is on one invoice.
 5. What's recorded as shipped to me is what the warehouse packed, under a standing order of mine.
@@ -99,6 +95,9 @@
 
 ### Decided by the owner
 - A lost parcel's first charge stands, whether or not it has been invoiced. Its pages go again free.
+- A check brings no fee for a lost parcel's pages, up to the line that "The handling fee" draws.
+- A fee stands if the loss is recorded only after the fee's parcel was shipped. Any credit is the
+  office's to give, outside this service.
 - A new edition is owed because of its release, so it's charged, even if it replaces a lost page.
   There's no credit for the page that never came.
 - Each release sets a price per page, in cents. A firm doesn't pay for a page that it skips.
