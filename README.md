@@ -133,6 +133,34 @@ A refusal has an `error`, and often a `code`. A write that's repeated within a d
 `Idempotency-Key` header is done once, except that each request for a token gets a new one.
 `GET /healthz` needs no token.
 
+## Limits
+Of checks:
+- **Correcting a check can bring the fee for a page that never came.** Say that a parcel is lost, and
+  a check after it wrongly finds one of its pages in the binder. A correction after that same packet
+  sends the page without a fee, but one after a later packet costs 500 cents.
+- **Repeating a check while its parcel is in the post can cost a second fee.** The checklist's
+  `after_packet` is by default the last packet that was shipped, even if the firm hasn't had it. A
+  check that copies that number reports the same pages gone again.
+- **A check that comes late can leave a page missing, with nothing owed for it.** If it found a page
+  that has gone since, a check that was made afterward but came first won't have named that page, as
+  the checklist lacked it too. The late one is accepted with no warning. Another check mends that.
+- **A lost parcel isn't always made up for.** If a page's last check found the current edition, a
+  later lost parcel that held it again isn't sent again. A firm that took the page out for that parcel
+  has to send another check.
+- **A check can't mend a `start_release` that was too low.** One that finds a later release's page is
+  refused with `no_such_edition`, and the packet charges for those pages. The only cure is to withdraw
+  the order before it's first shipped to.
+
+Of size, with times on four cores. A request is given 30 s.
+- **`/owed` slows with a volume's size and its history.** For 25 empty binders it takes about 6 s at
+  20,000 pages and 18 s at 50,000, and gives 504 at 100,000. At 10,000 pages, it takes about 3 s after
+  200,000 changes and 15 s after 1,400,000. A smaller `limit` helps.
+- **Nothing limits an order's checks, so one firm's can slow `/owed` for staff.** With 100 checks of
+  10,000 pages, the order's packet and its withdrawal each take about 1 s. With 2,000, its page of
+  `/owed` takes about 12 s, and its own packet can give 504.
+- Parcels that arrived don't slow a packet, but lost ones do. With 130 lost parcels of 10,000 pages,
+  it takes about 3 s. The checklist reads every parcel, and takes about 2 s after 200 of that size.
+
 ## What's proved, and what isn't
 ### Proved
 The proofs are about the calculation, and can't see what a SQL statement does. That the right
@@ -235,6 +263,7 @@ in which pages are listed, and who may see and do what.
   or a binder is scrambled at random and then checked.
 - src/packets.tests compares the history that SQL reads, and the fee, with those that the proofs are
   about. It also counts the rows that Postgres reads for a packet, with fresh and stale statistics.
+  src/checks.tests does that for `overruled`, and src/orders.tests for a withdrawal.
 - src/main.tests tries each route as the wrong firm and in the wrong role, and injects races,
   crashes and lost replies. It tries some of the possible faults, and not all.
 - src/races.tests starts a shipment at each point of a release, a loss, a check, a pause, a
@@ -245,11 +274,7 @@ in which pages are listed, and who may see and do what.
   shipment, a loss or an invoice, or has paused, whichever volume it has ordered and whatever its
   check found. It doesn't compare how long they take, or the ids of later shipments, invoices and
   checks (see NOTES.md).
+- src/lists.tests sends each list every filter, whether it's the list's own, another's or empty.
 - test/real_size.py runs the built program on releases and checks of 10,000 pages, and on a volume
-  with 200,000 changes. slow/longest_history.py, which the gate doesn't run, has 1,400,000. `/owed`
-  still slows as a volume's history grows: 25 empty binders take about 2 s at the first size and 15 s
-  at the second, and a request is given 30 s.
-- slow/most_parcels.py ships 200 parcels of 10,000 pages on one order.
-- Nothing limits how many checks an order has. That slow script sends 100 of 10,000 pages each. The
-  order's packet then takes about 1 s, and withdrawing it takes about 10 s. If they name a lost
-  parcel's pages, they're read again for the fee, and the packet takes about 1.5 s.
+  with 200,000 changes. The scripts in slow/, which the gate doesn't run, have 1,400,000 changes, an
+  order with 200 parcels of 10,000 pages, and orders with 100 such checks or 6,000 small ones.
