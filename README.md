@@ -159,7 +159,7 @@ Of size, with times on four cores. A request is given 30 s.
   10,000 pages, the order's packet and its withdrawal each take about 1 s. With 2,000, its page of
   `/owed` takes about 12 s, and its own packet can give 504.
 - Parcels that arrived don't slow a packet, but lost ones do. With 130 lost parcels of 10,000 pages,
-  it takes about 3 s. The checklist reads every parcel, and takes about 2 s after 200 of that size.
+  it takes about 3 s. The checklist reads every parcel, and takes about 3 s after 200 of that size.
 
 ## What's proved, and what isn't
 ### Proved
@@ -269,7 +269,7 @@ in which pages are listed, and who may see and do what.
 - src/races.tests starts a shipment at each point of a release, a loss, a check, a pause, a
   withdrawal or the same shipment, and the reverse. It also checks that different firms' writes never
   make each other start again. In test/packers.py, eight packers record parcels of 20,000 pages at
-  once, and sixteen of 10,000. On four cores, none waits more than about 4 s.
+  once, and sixteen of 10,000. On four cores, none waits more than about 5 s.
 - src/privacy.tests checks that a firm gets the same replies whether or not another has had a
   shipment, a loss or an invoice, or has paused, whichever volume it has ordered and whatever its
   check found. It doesn't compare how long they take, or the ids of later shipments, invoices and
