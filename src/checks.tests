@@ -34,9 +34,10 @@ test "the checklist is the binder after any packet, in filing order, with lost p
 
 test "an empty binder's checklist has no pages" {
   with_server(() => {
-    (tax, boyd) = (after_first_packet(), add_account("Boyd"))
-    order = scenes.order_as(boyd.client, boyd.id, tax.volume, 0).int_at("id")
-    expect boyd.client.get("/orders/{order}/binder").body == `{"after_packet":0,"pages":[]}`
+    volume = after_first_packet().volume
+    boyd = add_account("Boyd").place_order(volume, start_release: 0)
+    expect boyd.firm.client.get("/orders/{boyd.order}/binder").body
+      == `{"after_packet":0,"pages":[]}`
   })
 }
 
@@ -138,7 +139,7 @@ test "the firm or the office sends a check, and whoever may read the order reads
     }
 
     expect tax.check_count() == 0
-    _ = admin().patch("/orders/{tax.order}", `{"is_active":false}`)
+    _ = tax.set_active(false)
     id = tax.send_check(1, "1-1@1").int_at("id")
     for at, (_, _, status) in callers {
       expect clients[at].get("/checks/{id}").status() == status
@@ -255,9 +256,8 @@ test "a later lost parcel isn't made up for if following it would have changed n
 
 test "a check mends a binder whose start_release was too high, at each release's price" {
   with_server(() => {
-    (volume, firm) = (after_first_packet().volume, add_account("Boyd"))
-    order = scenes.order_as(firm.client, firm.id, volume, 2).int_at("id")
-    tax = Binder { firm, volume, order }
+    volume = after_first_packet().volume
+    tax = add_account("Boyd").place_order(volume, start_release: 2)
     _ = tax.send_check(0, "1-1@1 1-2@1 1-4@null")
     expect steps_in(tax.packet()) == ["1-1: 1>2, 20", "1-2: 1>0, 0", "1-4: 0>2, 20"]
   })
@@ -297,9 +297,7 @@ test "overruled pages are in filing order, with the highest packet, and go by th
     expect tax.send_check(0, "1-3@1 1-2@1 1-1@1").json_at("overruled")
       == `[{"page":"1-1","after_packet":2},{"page":"1-3","after_packet":1}]`
 
-    firm = add_account("Boyd")
-    order = scenes.order_as(firm.client, firm.id, tax.volume, 1).int_at("id")
-    other = Binder { firm, volume: tax.volume, order }
+    other = add_account("Boyd").place_order(tax.volume, start_release: 1)
     expect other.send_check(0, "1-3@1 1-2@1 1-1@1").json_at("overruled") == "[]"
   })
 }
@@ -318,11 +316,8 @@ test "a check that's repeated under its key gets its first reply, whatever has o
 
 // An order for a new volume. Each of its checks follows packet 1, and finds every page missing.
 fn often_checked(page_count: Int, check_count: Int) -> Binder {
-  (firm, volume) = (add_account("Ames"), scenes.add_volume("Tax"))
-  _ = enter_release(volume, 1, scenes.all_pages("+", page_count))
-  order = scenes.order_as(firm.client, firm.id, volume, 0).int_at("id")
-  tax = Binder { firm, volume, order }
-  _ = tax.ship("T{order}")
+  tax = scenes.new_order(scenes.all_pages("+", page_count), start_release: 0)
+  _ = tax.ship("T{tax.order}")
   missing = List.filled_by(page_count, page => "{page}@null").join(" ")
   for _ in 0..check_count { _ = tax.send_check(1, missing) }
   tax

@@ -240,9 +240,8 @@ test "the database refuses to add a charge to an invoice that has been issued" {
       "update shipment set invoice_id = 1 where id = 3",
     ])
 
-    boyd = scenes.add_account("Boyd")
-    order = scenes.order_as(boyd.client, boyd.id, 1, 0).int_at("id")
-    id = scenes.Binder { firm: boyd, volume: 1, order }.ship("T4").int_at("id")
+    boyd = scenes.add_account("Boyd").place_order(volume: 1, start_release: 0)
+    id = boyd.ship("T4").int_at("id")
     expect is_refused_by("invoice_is_one_firms", [
       "update shipment set invoice_id = 1 where id = {id}",
     ])

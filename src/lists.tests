@@ -1,16 +1,17 @@
 import keys
 import server/scenarios { anonymous }
-import ./scenes { admin, enter_release, test_keys, with_server }
+import ./scenes { Binder, admin, enter_release, test_keys, with_server }
 
 with scenarios
 with Keys, keys.KeyChecks = test_keys()
 
 // Two firms have a parcel each, with the tracking numbers T1 and T2.
-fn two_parcels() {
-  for at, name in ["Ames", "Boyd"] {
+fn two_parcels() -> List<Binder> {
+  ["Ames", "Boyd"].map(name => {
     tax = scenes.first_order(name)
-    _ = (enter_release(tax.volume, 2, "~1"), tax.ship("T{at + 1}"))
-  }
+    _ = (enter_release(tax.volume, 2, "~1"), tax.ship("T{tax.order}"))
+    tax
+  })
 }
 
 fn trackings(query: Str) -> List<Text> {
@@ -20,7 +21,7 @@ fn trackings(query: Str) -> List<Text> {
 
 test "a search lists just the parcel that was asked for, and paging lists them all" {
   with_server(() => {
-    two_parcels()
+    _ = two_parcels()
     expect trackings("?tracking=T1") == ["T1"] and trackings("?tracking=T3").is_empty()
     expect trackings("") == ["T1", "T2"] and trackings("?limit=1") == ["T1"]
     next = admin().get("/shipments?limit=1").text_at("next")
@@ -33,7 +34,7 @@ test "a search lists just the parcel that was asked for, and paging lists them a
 
 test "an empty filter, or one that the route doesn't have, is a 400 that names it" {
   with_server(() => {
-    two_parcels()
+    _ = two_parcels()
     for (path, field) in [
       ("/shipments?tracking=", "tracking"),
       ("/shipments?tracking", "tracking"),
@@ -74,14 +75,9 @@ const names: Str = "subscriber_id volume_id order_id invoice_id tracking id afte
 
 test "whatever filter is sent to whichever list, it's refused by name, or every item matches it" {
   with_server(() => {
-    two_parcels()
-    for firm in [2, 3] { _ = admin().post("/invoices", "\{\"subscriber_id\":{firm}}") }
-    for order in [1, 2] {
-      _ = admin().post("/shipments/{order}/loss", "")
-      _ = enter_release(order, 3, "~2")
-      firm = scenes.Account { id: order + 1, client: admin() }
-      tax = scenes.Binder { firm, volume: order, order }
-      _ = (tax.send_check(1, "3@null"), tax.ship("{order + 1}"))
+    for at, tax in two_parcels() {
+      _ = (tax.invoice(), scenes.lose(at + 1), enter_release(tax.volume, 3, "~2"))
+      _ = (tax.send_check(1, "3@null"), tax.ship("{tax.order + 1}"))
     }
 
     for (path, filters) in routes {

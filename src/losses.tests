@@ -18,15 +18,8 @@ fn release(volume: Int, number: Int, changes: Str) {
 
 // The firm starts with pages 1-1 and 1-2. Release 2 adds 1-3, which is shipped as parcel A.
 fn after_parcel_a() -> (Binder, Int) {
-  (firm, volume) = (add_account("Ames"), scenes.add_volume("Tax"))
-  release(volume, 1, "+1-1 +1-2")
-  tax = Binder {
-    firm,
-    volume,
-    order: scenes.order_as(firm.client, firm.id, volume, 1).int_at("id"),
-  }
-
-  release(volume, 2, "+1-3")
+  tax = scenes.new_order("+1-1 +1-2", start_release: 1)
+  release(tax.volume, 2, "+1-3")
   a = tax.ship("A").int_at("id")
   (tax, a)
 }

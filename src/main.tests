@@ -18,7 +18,7 @@ fn set_up_firm(name: Str) -> Customer {
   lost = tax.ship("{name}-1").int_at("id")
   _ = (tax.invoice(), scenes.lose(lost), enter_release(tax.volume, 3, "~3"))
   _ = (tax.ship("{name}-2"), enter_release(tax.volume, 4, "+4"))
-  _ = scenes.order_as(tax.firm.client, tax.firm.id, scenes.add_volume("Torts"), 0)
+  _ = tax.firm.place_order(scenes.add_volume("Torts"), start_release: 0)
   _ = scenes.add_volume("Trusts")
   _ = (tax.send_check(1, "1@1"), tax.send_check(2, "2@1 3@null"))
   for list in ["/volumes", "/owed", "/orders/{tax.order}/checks"] {

@@ -331,10 +331,12 @@ fn Model.act(edit self, firm_at: Int, volume_at: Int, event: Event) {
     :release(fates) => volume.release(fates)
     :order(behind) => {
       start = max(volume.latest() - behind, 0)
-      reply = scenes.order_as(client, firm.account.id, volume.id, start)
-      expect reply.status() == if @orders.has(key) { 409 } else { 201 }
-      if reply.status() != 201 { return }
-      server = scenes.Binder { firm: firm.account, volume: volume.id, order: reply.int_at("id") }
+      if @orders.has(key) {
+        expect scenes.order_as(client, firm.account.id, volume.id, start).status() == 409
+        return
+      }
+
+      server = firm.account.place_order(volume.id, start)
       at_start = volume.after_release[start]
       @orders[key] = Order { server, start_release: start, at_start, twin: at_start }
     }
@@ -345,8 +347,7 @@ fn Model.act(edit self, firm_at: Int, volume_at: Int, event: Event) {
       if is_unused { _ = @orders.swap_remove(key) }
     }
     :pause_or_resume => if edit @orders.get(key) is some(order) {
-      body = "\{\"is_active\":{order.is_paused}}"
-      expect client.patch("/orders/{order.server.order}", body).status() == 200
+      expect order.server.set_active(order.is_paused, by: client).status() == 200
       order.is_paused = not order.is_paused
     }
     :pack => if edit @orders.get(key) is some(order) { order.packed = order.pack() }

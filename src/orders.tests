@@ -13,13 +13,14 @@ test "a firm places, pauses and withdraws its own order, and no other's" {
   with_server(() => {
     (ames, boyd, volume) = (add_account("Ames"), add_account("Boyd"), scenes.add_volume("Tax"))
     expect order_as(boyd.client, ames.id, volume, 0).status() == 404
-    path = "/orders/{order_as(ames.client, ames.id, volume, 0).int_at("id")}"
+    tax = ames.place_order(volume, start_release: 0)
+    path = "/orders/{tax.order}"
 
     expect boyd.client.get("/orders").int_at("items.size") == 0
-    expect boyd.client.patch(path, `{"is_active":false}`).status() == 404
+    expect tax.set_active(false, by: boyd.client).status() == 404
     expect boyd.client.delete(path).status() == 404
 
-    expect ames.client.patch(path, `{"is_active":false}`).json_at("is_active") == "false"
+    expect tax.set_active(false, by: ames.client).json_at("is_active") == "false"
     expect admin().get("/orders?subscriber_id={ames.id}").int_at("items.size") == 1
     expect admin().get("/orders?subscriber_id={boyd.id}").int_at("items.size") == 0
     expect admin().get("/orders?volume_id={volume + 1}").int_at("items.size") == 0

@@ -11,7 +11,7 @@ test "staff see what every subscriber is owed, and a firm only its own" {
     _ = enter_release(tax.volume, 2, "~1 ~2 -3")
     _ = scenes.lose(tax.ship("T1").int_at("id"))
     _ = enter_release(tax.volume, 3, "+4 +5 +6")
-    _ = admin().patch("/orders/{tax.order}", `{"is_active":false}`)
+    _ = tax.set_active(false)
 
     warehouse = add_account("Wes", "warehouse").client
     expect owed_in(warehouse.get("/owed")) == ["1 3 2 1 90", "2 0 0 0 0"]

@@ -32,8 +32,7 @@ test "an empty binder gets the whole volume, and nothing of another" {
     (boyd, torts) = (add_account("Boyd"), scenes.add_volume("Torts"))
     _ = enter_release(torts, 1, "+1 +7")
     _ = enter_release(torts, 2, "~7")
-    order = scenes.order_as(boyd.client, boyd.id, torts, 0).int_at("id")
-    expect scenes.steps_in(boyd.client.get("/orders/{order}/packet"))
+    expect scenes.steps_in(boyd.place_order(torts, start_release: 0).packet())
       == ["1: 0>1, 10", "7: 0>2, 20"]
   })
 }
@@ -93,8 +92,7 @@ fn check_against_ledger(start: Nth, writes: [Write]) {
     release_in_both(edit ledger, volume, [:add, :add, :add, none])
     release_in_both(edit ledger, volume, [:replace, :remove, none, none])
     ledger.place_order(start)
-    order = scenes.order_as(firm.client, firm.id, volume, start).int_at("id")
-    tax = scenes.Binder { firm, volume, order }
+    tax = firm.place_order(volume, start)
 
     for write in writes {
       match write {
@@ -124,7 +122,7 @@ fn check_against_ledger(start: Nth, writes: [Write]) {
         }
       }
 
-      expect by_page(history_in_sql(order)) == by_page(ledger.part_in_doubt())
+      expect by_page(history_in_sql(tax.order)) == by_page(ledger.part_in_doubt())
       expect tax.packet().int_at("handling_cents") == ledger.handling_cents()
     }
   })
@@ -204,22 +202,19 @@ type Checked = not_at_all | at_the_start | after_the_loss
 // An order for a new volume, which has lost a parcel with every page. It has then missed another
 // release, or else reported those pages missing.
 fn order_in_doubt(page_count: Int, checked: Checked) -> Int {
-  (firm, volume) = (add_account("Ames"), scenes.add_volume("Tax"))
-  _ = enter_release(volume, 1, all_pages("+", page_count))
-  order = scenes.order_as(firm.client, firm.id, volume, 1).int_at("id")
-  _ = enter_release(volume, 2, all_pages("~", page_count))
-  tax = scenes.Binder { firm, volume, order }
+  tax = scenes.new_order(all_pages("+", page_count), start_release: 1)
+  _ = enter_release(tax.volume, 2, all_pages("~", page_count))
   missing = List.filled_by(page_count, page => "{page}@null").join(" ")
   if checked is :at_the_start { _ = tax.send_check(0, missing) }
 
-  _ = scenes.lose(tax.ship("T{order}").int_at("id"))
+  _ = scenes.lose(tax.ship("T{tax.order}").int_at("id"))
   _ = if checked is :after_the_loss {
     tax.send_check(1, missing)
   } else {
-    enter_release(volume, 3, all_pages("~", page_count))
+    enter_release(tax.volume, 3, all_pages("~", page_count))
   }
 
-  order
+  tax.order
 }
 
 fn rows_read_for_packet(order_id: Int, user: User) -> Int {
@@ -265,8 +260,7 @@ test "so it does however many parcels the firm has been shipped" {
 
       (page_count, parcel_count) = (100, 30)
       (firm, volume) = (add_account("Boyd"), scenes.add_volume("Torts"))
-      order = scenes.order_as(firm.client, firm.id, volume, 0).int_at("id")
-      torts = scenes.Binder { firm, volume, order }
+      torts = firm.place_order(volume, start_release: 0)
       parcels = List.filled_by(parcel_count, at => {
         _ = enter_release(volume, at + 1, all_pages(if at == 0 { "+" } else { "~" }, page_count))
         torts.ship("B{at}").int_at("id")
@@ -282,7 +276,7 @@ test "so it does however many parcels the firm has been shipped" {
 
       if sampled is :after_everything { sample_tables() }
       for user in [access.office_user(), access.firm_user(firm.id)] {
-        expect page_count <= rows_read_for_packet(order, user) <= 20 * page_count
+        expect page_count <= rows_read_for_packet(torts.order, user) <= 20 * page_count
       }
     }
   })

@@ -11,9 +11,8 @@ with Keys, keys.KeyChecks = test_keys()
 
 // Returns Ames's order and Boyd's, for the same volume. Each has had a parcel, and is owed a page.
 fn two_firms() -> (Binder, Binder) {
-  (ames, firm) = (scenes.first_order(), add_account("Boyd"))
-  order = scenes.order_as(firm.client, firm.id, ames.volume, 1).int_at("id")
-  boyd = Binder { firm, volume: ames.volume, order }
+  ames = scenes.first_order()
+  boyd = add_account("Boyd").place_order(ames.volume, start_release: 1)
   _ = (enter_release(ames.volume, 2, "~1 -2"), ames.ship("T1"), boyd.ship("T2"))
   _ = enter_release(ames.volume, 3, "~3")
   (ames, boyd)
@@ -32,20 +31,20 @@ test "a firm can't tell that another had a shipment, a loss or an invoice, or ha
     (ames, boyd) = two_firms()
     volume = scenes.add_volume("Torts")
     _ = enter_release(volume, 1, "+1")
-    order = scenes.order_as(ames.firm.client, ames.firm.id, volume, 0).int_at("id")
+    torts = ames.firm.place_order(volume, start_release: 0)
     _ = worlds.secretly(
       owner: ames.firm.client,
       outsiders: [boyd.firm.client, anonymous()],
       () => match secret {
-        :first_shipment => Binder { firm: ames.firm, volume, order }.ship("T3")
+        :first_shipment => torts.ship("T3")
         :shipment => ames.ship("T3")
         :loss => scenes.lose(1)
         :invoice => ames.invoice()
-        :pause => ames.firm.client.patch("/orders/{ames.order}", `{"is_active":false}`)
+        :pause => ames.set_active(false, by: ames.firm.client)
       },
     )
 
-    try_to_withdraw(boyd, order)
+    try_to_withdraw(boyd, torts.order)
     worlds.also_get([
       "/shipments?tracking=T3", "/shipments?limit=1", "/billable?limit=1", "/owed?limit=1",
     ])

@@ -18,9 +18,7 @@ fn firms_on_one_volume(count: Int) -> List<Binder> {
   volume = scenes.add_volume("Tax")
   _ = enter_release(volume, 1, "+1 +2 +3")
   binders = List.filled_by(count, at => {
-    firm = scenes.add_account("Firm {at}")
-    order = scenes.order_as(firm.client, firm.id, volume, 0).int_at("id")
-    Binder { firm, volume, order }
+    scenes.add_account("Firm {at}").place_order(volume, start_release: 0)
   })
 
   for binder in binders { _ = binder.ship("A{binder.order}") }
@@ -82,7 +80,7 @@ test "a parcel is recorded wholly before whatever would make it stale, or else i
         :release => enter_release(tax.volume, 4, "~1-1")
         :loss => scenes.lose(1)
         :report => tax.send_check(1, "1-4@null")
-        :pause => admin().patch("/orders/{tax.order}", `{"is_active":false}`)
+        :pause => tax.set_active(false)
         :same_packet => tax.ship_packed("T3", code)
       },
     )

@@ -80,23 +80,36 @@ pub fn order_as(by: TestClient, subscriber: Int, volume: Int, start_release: Int
 
 pub data Binder { firm: Account, volume: Int, order: Int }
 
-// A new firm's order for a new volume. Release 1 has pages 1, 2 and 3, and the firm has those.
-pub fn first_order(name: Str = "Ames") -> Binder {
+// The firm places an order, which has to be accepted.
+pub fn Account.place_order(self, volume: Int, start_release: Int) -> Binder {
+  reply = order_as(@client, @id, volume, start_release)
+  expect reply.status() == 201
+  Binder { firm: self, volume, order: reply.int_at("id") }
+}
+
+// A new firm's order for a new volume, whose release 1 has these changes.
+pub fn new_order(changes: Str, start_release: Int, name: Str = "Ames") -> Binder {
   (firm, volume) = (add_account(name), add_volume("Tax"))
-  _ = enter_release(volume, 1, "+1 +2 +3")
-  order = order_as(firm.client, firm.id, volume, 1).int_at("id")
-  Binder { firm, volume, order }
+  expect enter_release(volume, 1, changes).status() == 201
+  firm.place_order(volume, start_release)
+}
+
+// Release 1 has pages 1, 2 and 3, and the firm has those.
+pub fn first_order(name: Str = "Ames") -> Binder {
+  new_order("+1 +2 +3", start_release: 1, name: name)
 }
 
 // The firm starts with 1-1, 1-2 and 1-3. Release 2 is shipped as packet 1, whose id is 1.
 pub fn after_first_packet() -> Binder {
-  (firm, volume) = (add_account("Ames"), add_volume("Tax"))
-  _ = enter_release(volume, 1, "+1-1 +1-2 +1-3")
-  order = order_as(firm.client, firm.id, volume, 1).int_at("id")
-  tax = Binder { firm, volume, order }
-  _ = enter_release(volume, 2, "~1-1 -1-2 +1-4")
+  tax = new_order("+1-1 +1-2 +1-3", start_release: 1)
+  _ = enter_release(tax.volume, 2, "~1-1 -1-2 +1-4")
   expect tax.ship("T1").int_at("cents") == 40
   tax
+}
+
+// Pauses or resumes the order.
+pub fn Binder.set_active(self, is_active: Bool, by: TestClient? = none) -> Reply {
+  (by else admin()).patch("/orders/{@order}", json.object().put("is_active", is_active).finish())
 }
 
 pub fn Binder.packet(self) -> Reply { @firm.client.get("/orders/{@order}/packet") }

@@ -48,8 +48,7 @@ test "a volume's title can't add a line to its sheets" {
   with_server(() => {
     (firm, volume) = (add_account("Ames"), scenes.add_volume("Tax\n\nRemove   page 1\rof\u{2028}2"))
     _ = enter_release(volume, 1, "+1")
-    order = scenes.order_as(firm.client, firm.id, volume, 0).int_at("id")
-    id = scenes.Binder { firm, volume, order }.ship("T1").int_at("id")
+    id = firm.place_order(volume, start_release: 0).ship("T1").int_at("id")
     expect scenes.admin().get("/shipments/{id}/sheet").body.lines()[..2]
       == ["Tax  Remove   page 1 of 2", "Filing instructions for order 1, packet 1"]
   })

@@ -42,9 +42,9 @@ test "a shipment has to match an active standing order" {
     stranger = scenes.Binder { ..copy tax, firm: add_account("Boyd") }
     expect stranger.ship_packed("T1", code).text_at("code") == "no_standing_order"
 
-    _ = admin().patch("/orders/{tax.order}", `{"is_active":false}`)
+    _ = tax.set_active(false)
     expect tax.ship("T1").text_at("code") == "order_paused"
-    _ = admin().patch("/orders/{tax.order}", `{"is_active":true}`)
+    _ = tax.set_active(true)
 
     for (role, status) in [("subscriber", 403), ("editor", 403), ("warehouse", 201)] {
       expect tax.ship_packed("T1", code, add_account(role, role).client).status() == status
