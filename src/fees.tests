@@ -107,6 +107,26 @@ test "a check that reaches us after later packets brings the fee" {
   })
 }
 
+test "a page that's priced at 0 is new and isn't billed, but brings the fee if it goes again" {
+  with_server(() => {
+    volume = scenes.add_volume("Tax")
+    expect enter_release(volume, 1, "+1-1", price: 0).status() == 201
+    tax = scenes.add_account("Ames").place_order(volume, start_release: 0)
+    expect tax.packet().json_at("steps")
+      == `[{"page":"1-1","take_out":null,"put_in":1,"is_resent":false,"cents":0}]`
+
+    expect amounts(tax.ship("T1")) == (0, 0)
+    expect admin().get("/shipments/1/sheet").body.lines().last()
+      == "Add      page 1-1, enclosed from release 1"
+    expect billable(admin()).is_empty() and tax.invoice().text_at("code") == "nothing_billable"
+
+    _ = tax.send_check(1, "1-1@null")
+    expect tax.packet().json_at("steps")
+      == `[{"page":"1-1","take_out":null,"put_in":1,"is_resent":true,"cents":0}]`
+    expect amounts(tax.packet()) == (500, 500)
+  })
+}
+
 // ## Lost parcels
 
 const first_packet_again: List<Text> = ["1-1: 1>2, 0", "1-2: 1>0, 0", "1-4: 0>2, 0"]

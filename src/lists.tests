@@ -57,6 +57,29 @@ test "an empty filter, or one that the route doesn't have, is a 400 that names i
   })
 }
 
+fn ids_at(path: Str, field: Str) -> List<Text> {
+  reply = admin().get(path)
+  scenes.items_at(reply, "items", at => reply.json_at("{at}.{field}"))
+}
+
+test "a list's items match all of its filters, and a filter can't be sent twice" {
+  with_server(() => {
+    (tax, torts) = (scenes.add_volume("Tax"), scenes.add_volume("Torts"))
+    for volume in [tax, torts] { _ = enter_release(volume, 1, "+1-1") }
+    (ames, boyd) = (scenes.add_account("Ames"), scenes.add_account("Boyd"))
+    binders = [ames.place_order(tax, 0), ames.place_order(torts, 0), boyd.place_order(tax, 0)]
+    for binder in binders { expect binder.ship("T{binder.order}").status() == 201 }
+
+    expect ids_at("/orders?subscriber_id=2&volume_id=2", "id") == ["2"]
+    expect ids_at("/owed?subscriber_id=3&volume_id=1", "order.id") == ["3"]
+    expect ids_at("/owed?subscriber_id=3&volume_id=2", "order.id").is_empty()
+    expect trackings("?order_id=1&tracking=T2").is_empty()
+
+    refused = admin().get("/shipments?tracking=T1&tracking=T2")
+    expect refused.status() == 400 and refused.text_at("field") == "tracking"
+  })
+}
+
 // Each list, with its filters.
 const routes: List<(Text, Text)> = [
   ("/accounts", ""),

@@ -37,6 +37,31 @@ test "an empty binder gets the whole volume, and nothing of another" {
   })
 }
 
+// A parcel that was packed before an upgrade is recorded after it, by the code that it was given.
+test "a packet's code is the same in every build, with a handling fee or without" {
+  with_server(() => {
+    tax = scenes.new_order("+1-1", start_release: 0)
+    expect tax.order == 1 and tax.packet().text_at("code") == "5a6e375035aebeb2"
+    _ = (tax.ship("T1"), tax.send_check(1, "1-1@null"))
+    expect tax.packet().text_at("code") == "19c5d8438fa8b911"
+  })
+}
+
+test "a packet, its sheet, the checklist and the volume's pages are all in filing order" {
+  with_server(() => {
+    tax = scenes.new_order("+v +a-1 +2-10 +ix +A-1 +2-010 +2-9", start_release: 0)
+    labels = ["2-9", "2-010", "2-10", "A-1", "a-1", "ix", "v"]
+    expect scenes.steps_in(tax.packet()) == labels.map(page => "{page}: 0>1, 10")
+    expect tax.packet().int_at("cents") == 70
+
+    sheet = tax.firm.client.get("/shipments/{tax.ship("T1").int_at("id")}/sheet").body
+    expect sheet.lines().last_items(labels.size).join("\n")
+      == labels.map(page => "Add      page {page}, enclosed from release 1").join("\n")
+    expect tax.checklist() == labels.map(page => "{page}@1")
+    expect scenes.current_pages(tax.volume) == labels.map(page => "{page}@1")
+  })
+}
+
 // ## The SQL beside the ledger that the proofs are about
 
 type Leaf = a | b | c | d

@@ -64,6 +64,38 @@ test "a packet that was packed before a release, or for another firm, is refused
   })
 }
 
+test "a stale packet is good again once a later release undoes the change" {
+  with_server(() => {
+    tax = scenes.new_order("+1-1", start_release: 0)
+    packed = tax.packet().text_at("code")
+    _ = enter_release(tax.volume, 2, "+1-2", price: 10)
+    expect tax.ship_packed("T1", packed).text_at("code") == "stale_packet"
+
+    _ = enter_release(tax.volume, 3, "-1-2", price: 10)
+    shipped = tax.ship_packed("T1", packed)
+    expect shipped.status() == 201 and shipped.int_at("through_release") == 3
+    expect shipped.int_at("page_count") == 1 and shipped.int_at("cents") == 10
+    expect steps_in(tax.packet()).is_empty()
+  })
+}
+
+test "a tracking number stays used by another firm's lost parcel, and its case matters" {
+  with_server(() => {
+    ames = scenes.new_order("+1-1", start_release: 0)
+    boyd = add_account("Boyd").place_order(ames.volume, start_release: 0)
+    packed = boyd.packet().text_at("code")
+    expect scenes.lose(ames.ship("T1").int_at("id")).status() == 200
+
+    expect boyd.ship_packed("T1", packed).text_at("code") == "tracking_used"
+    expect boyd.ship_packed("T".repeat(101), packed).status() == 400
+    shipped = boyd.ship_packed("t1", packed)
+    expect shipped.status() == 201 and shipped.int_at("number") == 1
+
+    found = admin().get("/shipments?tracking=T1")
+    expect found.int_at("items.size") == 1 and found.int_at("items.0.order_id") == ames.order
+  })
+}
+
 test "when two packers ship the same packet at once, only one is recorded" {
   with_server(() => {
     tax = first_order()

@@ -43,6 +43,16 @@ test "a release that doesn't fit the volume is refused whole" {
   })
 }
 
+test "a release's price can't be below 0 or above 1,000,000 cents a page" {
+  with_server(() => {
+    volume = scenes.add_volume("Tax")
+    for price in [-1, 1_000_001] {
+      refused = enter_release(volume, 1, "+1-1", price: price)
+      expect refused.status() == 400 and refused.text_at("field") == "cents_per_page"
+    }
+  })
+}
+
 test "only editors and the office enter volumes and releases" {
   with_server(() => {
     volume = scenes.add_volume("Tax")
