@@ -2,6 +2,7 @@ import keys
 import server/db { Db }
 import server/scenarios
 import server/test_db
+import ./reads { Sampled }
 import ./scenes {
   Binder, add_account, admin, after_first_packet, enter_release, lose, steps_in, test_keys,
   with_server,
@@ -9,6 +10,7 @@ import ./scenes {
 
 with scenarios
 with Keys, keys.KeyChecks = test_keys()
+with Db = test_db.of_scene()
 
 // ## The checklist
 
@@ -318,40 +320,34 @@ test "a check that's repeated under its key gets its first reply, whatever has o
 fn often_checked(page_count: Int, check_count: Int) -> Binder {
   tax = scenes.new_order(scenes.all_pages("+", page_count), start_release: 0)
   _ = tax.ship("T{tax.order}")
-  missing = List.filled_by(page_count, page => "{page}@null").join(" ")
-  for _ in 0..check_count { _ = tax.send_check(1, missing) }
+  for _ in 0..check_count { _ = tax.send_check(1, scenes.all_missing(page_count)) }
   tax
 }
 
 test "finding what's overruled reads a few rows for each page, however many checks there are" {
-  sampled = each(scenes.Sampled.all)
+  sampled = each(Sampled.all)
   with_server(() => {
-    with db.Pool = db.new_pool(), Db = test_db.of_scene() {
-      _ = often_checked(if sampled is :when_tiny { 20 } else { 500 }, 2)
-      if sampled is :when_tiny | :before_the_volume { scenes.sample_tables() }
+    page_count = 100
+    tax = sampled.set_up(
+      () => { _ = often_checked(sampled.earlier_page_count(), 2) },
+      () => often_checked(page_count, 30),
+    )
 
-      page_count = 100
-      Binder { firm, order, .. } = often_checked(page_count, 30)
-      if sampled is :after_everything { scenes.sample_tables() }
+    entries = List.filled_by(page_count, page => Entry { page: "{page}", release: none })
+    saved = Check {
+      id: 33,
+      order_id: tax.order,
+      after_packet: 0,
+      page_count,
+      checked_at: Clock.now(),
+    }
 
-      entries = List.filled_by(page_count, page => Entry { page: "{page}", release: none })
-      saved = Check {
-        id: 33,
-        order_id: order,
-        after_packet: 0,
-        page_count,
-        checked_at: Clock.now(),
-      }
+    for user in [access.office_user(), access.firm_user(tax.firm.id)] {
+      counts = reads.count(tx => {
+        expect overruled_among(edit tx, user, saved, entries).size == page_count
+      })
 
-      for user in [access.office_user(), access.firm_user(firm.id)] {
-        (listed, rows_read) = db.snapshot(tx => {
-          before = scenes.rows_read_so_far(edit tx)
-          overruled = overruled_among(edit tx, user, saved, entries)
-          (overruled.size, scenes.rows_read_so_far(edit tx) - before)
-        })
-
-        expect listed == page_count and rows_read <= 5 * page_count
-      }
+      expect counts.rows <= 5 * page_count
     }
   })
 }

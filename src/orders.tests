@@ -1,13 +1,14 @@
 import keys
 import tasks
 import server/db { Db }
-import server/row
 import server/scenarios
 import server/test_db
+import ./reads { Sampled }
 import ./scenes { add_account, admin, enter_release, order_as, test_keys, with_server }
 
 with scenarios
 with Keys, keys.KeyChecks = test_keys()
+with Db = test_db.of_scene()
 
 test "a firm places, pauses and withdraws its own order, and no other's" {
   with_server(() => {
@@ -74,40 +75,22 @@ fn add_checked_orders(firm_count: Int, check_count: Int, page_count: Int) {
     """))
 }
 
-// Counts rows, index entries and index blocks. A scan that passes over entries shows only in those.
-fn work_so_far(edit tx: Tx) -> (Int, Int) {
-  blocks = row.required(tx.one<Int>("""
-    select coalesce(sum(pg_stat_get_xact_blocks_fetched(indexrelid)), 0)::bigint from pg_index
-    where indrelid = 'checked_page'::regclass
-    """))
-
-  (scenes.rows_read_so_far(edit tx), blocks)
-}
-
 test "a withdrawal reads each checked page a few times, whoever else has checks, and whenever sampled" {
   set_time_limit(5m)
   (other_count, others_pages) = each((1, 20), (1, 2000), (5, 500), (200, 20))
   (check_count, page_count) = each((400, 20), (50, 200))
-  sampled = each(scenes.Sampled.never_yet, :before_the_volume, :after_everything)
+  sampled = each(Sampled.never_yet, :before_the_order, :after_everything)
   with_server(() => {
-    with db.Pool = db.new_pool(), Db = test_db.of_scene() {
-      _ = scenes.add_volume("Tax")
-      add_checked_orders(other_count, 1, others_pages)
-      if sampled is :before_the_volume { scenes.sample_tables() }
-      add_checked_orders(1, check_count, page_count)
-      if sampled is :after_everything { scenes.sample_tables() }
+    _ = scenes.add_volume("Tax")
+    sampled.set_up(
+      () => add_checked_orders(other_count, 1, others_pages),
+      () => add_checked_orders(1, check_count, page_count),
+    )
 
-      (rows_read, blocks_read) = db.transaction(tx => {
-        before = work_so_far(edit tx)
-        withdraw_order(access.office_buyer(), edit tx, other_count + 1)
-        after = work_so_far(edit tx)
-        (after.0 - before.0, after.1 - before.1)
-      })
-
-      checked = check_count * page_count
-      expect checked <= rows_read <= 5 * checked
-      expect blocks_read <= 5 * check_count + checked / 20
-      expect test_db.rows("select count(*) from checked_page") == [["{other_count * others_pages}"]]
-    }
+    counts = reads.count(tx => withdraw_order(access.office_buyer(), edit tx, other_count + 1))
+    checked = check_count * page_count
+    expect checked <= counts.rows <= 5 * checked
+    expect counts.index_blocks <= 5 * check_count + checked / 20
+    expect test_db.rows("select count(*) from checked_page") == [["{other_count * others_pages}"]]
   })
 }

@@ -4,12 +4,12 @@ import server/scenarios
 import server/test_db
 import ./in_doubt { Ledger }
 import ./pages { Action, Edit }
-import ./scenes {
-  Sampled, add_account, all_pages, sample_tables, enter_release, test_keys, with_server,
-}
+import ./reads { Sampled }
+import ./scenes { Binder, add_account, all_pages, enter_release, test_keys, with_server }
 
 with scenarios
 with Keys, keys.KeyChecks = test_keys()
+with Db = test_db.of_scene()
 
 test "a firm that missed several releases gets one packet, of current pages only" {
   with_server(() => {
@@ -74,11 +74,7 @@ data Parcel { id: Int, from: Int, to: Int }
 
 fn history_in_sql(order_id: Int) -> History {
   user = access.office_user()
-  with db.Pool = db.new_pool(), Db = test_db.of_scene() {
-    db.snapshot(
-      tx => history_of(edit tx, user, error.found(tx.find<Order>(user.orders(), order_id)))
-    )
-  }
+  db.snapshot(tx => history_of(edit tx, user, error.found(tx.find<Order>(user.orders(), order_id))))
 }
 
 // The proofs allow any order, as long as each page's shipments keep theirs. The sort is stable.
@@ -229,7 +225,7 @@ type Checked = not_at_all | at_the_start | after_the_loss
 fn order_in_doubt(page_count: Int, checked: Checked) -> Int {
   tax = scenes.new_order(all_pages("+", page_count), start_release: 1)
   _ = enter_release(tax.volume, 2, all_pages("~", page_count))
-  missing = List.filled_by(page_count, page => "{page}@null").join(" ")
+  missing = scenes.all_missing(page_count)
   if checked is :at_the_start { _ = tax.send_check(0, missing) }
 
   _ = scenes.lose(tax.ship("T{tax.order}").int_at("id"))
@@ -243,11 +239,7 @@ fn order_in_doubt(page_count: Int, checked: Checked) -> Int {
 }
 
 fn rows_read_for_packet(order_id: Int, user: User) -> Int {
-  db.snapshot(tx => {
-    before = scenes.rows_read_so_far(edit tx)
-    _ = show_packet(user, edit tx, order_id)
-    scenes.rows_read_so_far(edit tx) - before
-  })
+  reads.count(tx => { _ = show_packet(user, edit tx, order_id) }).rows
 }
 
 test "a packet reads a few rows for each page, whenever Postgres last sampled the tables" {
@@ -255,54 +247,61 @@ test "a packet reads a few rows for each page, whenever Postgres last sampled th
   has_kept_plans = each(false, true)
   checked = each(Checked.all)
   with_server(() => {
-    with db.Pool = db.new_pool(), Db = test_db.of_scene() {
-      earlier = order_in_doubt(if sampled is :when_tiny { 20 } else { 500 }, checked)
-      if sampled is :when_tiny | :before_the_volume { sample_tables() }
+    page_count = 500
+    order = sampled.set_up(
+      () => {
+        expect order_in_doubt(sampled.earlier_page_count(), checked) == 1
+      },
+      () => {
+        // Postgres may keep a statement's plan once it has run five times.
+        if has_kept_plans {
+          for _ in 0..6 { _ = rows_read_for_packet(1, access.office_user()) }
+        }
 
-      // Postgres may keep a statement's plan once it has run five times.
-      if has_kept_plans {
-        for _ in 0..6 { _ = rows_read_for_packet(earlier, access.office_user()) }
-      }
+        order_in_doubt(page_count, checked)
+      },
+    )
 
-      page_count = 500
-      order = order_in_doubt(page_count, checked)
-      if sampled is :after_everything { sample_tables() }
-      expect page_count <= rows_read_for_packet(order, access.office_user()) <= 20 * page_count
-    }
+    expect page_count <= rows_read_for_packet(order, access.office_user()) <= 20 * page_count
   })
 }
 
 type Lost = no_parcel | first_parcel | middle_parcel | last_parcel
 
-test "so it does however many parcels the firm has been shipped" {
+// An order for a new volume. Each release has every page, and all but the latest were shipped.
+fn often_shipped(page_count: Int, parcel_count: Int, lost: Lost) -> Binder {
+  torts = scenes.new_order(all_pages("+", page_count), start_release: 0, name: "Boyd")
+  parcels = List.filled_by(parcel_count, at => {
+    id = torts.ship("B{at}").int_at("id")
+    _ = enter_release(torts.volume, at + 2, all_pages("~", page_count))
+    id
+  })
+
+  match lost {
+    :no_parcel => {}
+    :first_parcel => _ = scenes.lose(parcels[0])
+    :middle_parcel => _ = scenes.lose(parcels[parcel_count / 2])
+    :last_parcel => _ = scenes.lose(parcels[parcel_count - 1])
+  }
+
+  torts
+}
+
+test "a packet reads a few rows for each page, however many parcels the firm has been shipped" {
   set_time_limit(5m)
   lost = each(Lost.all)
-  sampled = each(Sampled.never_yet, :before_the_volume, :after_everything)
+  sampled = each(Sampled.never_yet, :before_the_order, :after_everything)
   with_server(() => {
-    with db.Pool = db.new_pool(), Db = test_db.of_scene() {
-      _ = order_in_doubt(500, :not_at_all)
-      if sampled is :before_the_volume { sample_tables() }
+    page_count = 100
+    torts = sampled.set_up(
+      () => {
+        _ = order_in_doubt(sampled.earlier_page_count(), :not_at_all)
+      },
+      () => often_shipped(page_count, 30, lost),
+    )
 
-      (page_count, parcel_count) = (100, 30)
-      (firm, volume) = (add_account("Boyd"), scenes.add_volume("Torts"))
-      torts = firm.place_order(volume, start_release: 0)
-      parcels = List.filled_by(parcel_count, at => {
-        _ = enter_release(volume, at + 1, all_pages(if at == 0 { "+" } else { "~" }, page_count))
-        torts.ship("B{at}").int_at("id")
-      })
-
-      _ = enter_release(volume, parcel_count + 1, all_pages("~", page_count))
-      match lost {
-        :no_parcel => {}
-        :first_parcel => _ = scenes.lose(parcels[0])
-        :middle_parcel => _ = scenes.lose(parcels[parcel_count / 2])
-        :last_parcel => _ = scenes.lose(parcels[parcel_count - 1])
-      }
-
-      if sampled is :after_everything { sample_tables() }
-      for user in [access.office_user(), access.firm_user(firm.id)] {
-        expect page_count <= rows_read_for_packet(torts.order, user) <= 20 * page_count
-      }
+    for user in [access.office_user(), access.firm_user(torts.firm.id)] {
+      expect page_count <= rows_read_for_packet(torts.order, user) <= 20 * page_count
     }
   })
 }

@@ -2,8 +2,7 @@
 // and clock.
 import json
 import keys { FakeKeys }
-import server/db { Schema, Tx }
-import server/row
+import server/db { Schema }
 import server/scenarios { Reply, TestClient, as_user }
 import server/test_db
 import ./database
@@ -59,6 +58,11 @@ pub fn enter_release(
   cents = price else (number * 10)
   body = "\{\"number\":{number},\"cents_per_page\":{cents},\"changes\":[{edits.join(",")}]}"
   (by else admin()).post("/volumes/{volume}/releases", body)
+}
+
+// The same change to each of the pages 0, 1, 2 and so on, as in "+0 +1 +2".
+pub fn all_pages(action: Str, count: Int) -> Text {
+  List.filled_by(count, page => "{action}{page}").join(" ")
 }
 
 // Returns what `show` makes of the path to each item of a list in the reply.
@@ -130,6 +134,9 @@ pub fn Binder.send_check(self, after_packet: Int, found: Str, by: TestClient? = 
   (by else @firm.client).post("/orders/{@order}/checks", body)
 }
 
+// A check that finds each of the pages 0, 1, 2 and so on missing.
+pub fn all_missing(count: Int) -> Text { List.filled_by(count, page => "{page}@null").join(" ") }
+
 // Each is written as "page: edition out>edition in, cents", where 0 is no edition.
 pub fn steps_in(reply: Reply) -> List<Text> {
   items_at(reply, "steps", at => {
@@ -166,25 +173,4 @@ pub fn billable(by: TestClient, query: Str = "") -> List<Text> {
 pub fn owed_in(reply: Reply) -> List<Text> {
   fields = ["order.id", "new_pages", "resent_pages", "removals", "cents"]
   items_at(reply, "items", at => fields.map(name => reply.json_at("{at}.{name}")).join(" "))
-}
-
-// ## How much Postgres reads
-// It plans a statement from its last sample of each table, and may keep that plan as they grow.
-
-pub type Sampled = never_yet | when_tiny | before_the_volume | after_everything
-
-pub fn sample_tables() {
-  db.transaction(tx => tx.execute("analyze page_change, shipped_step, checked_page"))
-}
-
-// Counts rows and index entries, in all of the tables.
-pub fn rows_read_so_far(edit tx: Tx) -> Int {
-  row.required(tx.one<Int>("""
-    select coalesce(sum(pg_stat_get_xact_tuples_returned(oid)), 0)::bigint from pg_class
-    where relnamespace = 'public'::regnamespace
-    """))
-}
-
-pub fn all_pages(action: Str, count: Int) -> Text {
-  List.filled_by(count, page => "{action}{page}").join(" ")
 }
