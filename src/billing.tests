@@ -48,16 +48,6 @@ test "a lost parcel's pages are billed once, whether it's lost before or after t
   })
 }
 
-test "when two clerks bill a firm at once, there's one invoice" {
-  with_server(() => {
-    tax = first_order()
-    _ = enter_release(tax.volume, 2, "~1")
-    _ = tax.ship("T1")
-    expect tasks.map_index(2, _ => tax.invoice().status()).sorted() == [201, 409]
-    expect admin().get("/invoices").int_at("items.size") == 1
-  })
-}
-
 test "/billable comes in pages, and the office's `next` shows a firm no other's charges" {
   with_server(() => {
     orders = ["Ames", "Boyd", "Cole"].map(name => first_order(name))

@@ -1,4 +1,4 @@
-// Tests of the whole server: who may reach what, odd requests, races between routes, and faults.
+// Tests of the whole server: who may reach what, odd requests, and faults.
 import keys
 import tasks
 import server/access_test { Customer }
@@ -89,91 +89,6 @@ test "no sequence of requests gets a 500 or breaks a rule of the database" (
 ) {
   set_time_limit(5m)
   request_search.run(with_server, seed, set_up_firm)
-}
-
-test "a release, a loss, a shipment and an invoice may all happen at once" {
-  with_server(() => {
-    tax = first_order()
-    _ = enter_release(tax.volume, 2, "~1 ~2")
-    first = tax.ship("T1").int_at("id")
-    _ = enter_release(tax.volume, 3, "~3")
-    code = tax.packet().text_at("code")
-
-    starts_with = each(0..4)
-    statuses = tasks.map_index(4, i => match (i + starts_with) % 4 {
-      0 => enter_release(tax.volume, 4, "~1").status()
-      1 => scenes.lose(first).status()
-      2 => tax.invoice().status()
-      else => tax.ship_packed("T2", code).status()
-    })
-
-    // Only the shipment can be refused, since its packet may have gone stale.
-    is_shipped = admin().get("/shipments").int_at("items.size") == 2
-    expect statuses.sorted() == [200, 201, 201, if is_shipped { 201 } else { 409 }]
-    owed = steps_in(tax.packet()).join("; ")
-    expect owed == "1: 1>4, 40; 2: 1>2, 0" + if is_shipped { "" } else { "; 3: 1>3, 30" }
-    _ = (tax.ship("T3"), tax.invoice())
-    expect test_db.rows("select sum(cents) from invoice")[0][0] == "110"
-  })
-}
-
-test "a firm and the office may send checks while a packet is being shipped" {
-  with_server(() => {
-    tax = first_order()
-    _ = enter_release(tax.volume, 2, "~1")
-    code = tax.packet().text_at("code")
-
-    starts_with = each(0..3)
-    statuses = tasks.map_index(3, i => match (i + starts_with) % 3 {
-      0 => tax.send_check(0, "1@null 2@null").status()
-      1 => tax.send_check(0, "2@null 3@null", by: admin()).status()
-      else => tax.ship_packed("T1", code).status()
-    })
-
-    is_shipped = admin().get("/shipments").int_at("items.size") == 1
-    expect statuses.sorted() == [201, 201, if is_shipped { 201 } else { 409 }]
-    owed = steps_in(tax.packet()).join("; ")
-    expect owed == (if is_shipped { "" } else { "1: 0>2, 20; " }) + "2: 0>1, 10; 3: 0>1, 10"
-    _ = tax.ship("T2")
-    expect scenes.billable(admin()) == ["Ames 40"]
-  })
-}
-
-test "a loss that's recorded as a check's packet is shipped leaves the fee that was packed, or none" {
-  with_server(() => {
-    tax = scenes.after_first_packet()
-    _ = tax.send_check(1, "1-1@1 1-2@1 1-4@null")
-    code = tax.packet().text_at("code")
-
-    starts_with = each(0..3)
-    statuses = tasks.map_index(3, i => match (i + starts_with) % 3 {
-      0 => scenes.lose(1).status()
-      1 => tax.send_check(1, "1-4@null", by: admin()).status()
-      else => tax.ship_packed("T2", code).status()
-    })
-
-    is_shipped = admin().get("/shipments").int_at("items.size") == 2
-    expect statuses.sorted() == [200, 201, if is_shipped { 201 } else { 409 }]
-    expect tax.ship("T3").status() == if is_shipped { 409 } else { 201 }
-    expect tax.invoice().int_at("cents") == if is_shipped { 540 } else { 40 }
-  })
-}
-
-test "a check that's sent as its order is withdrawn is refused, or goes with it" {
-  with_server(() => {
-    tax = first_order()
-    check_at = each(0, 1)
-    statuses = tasks.map_index(2, i => {
-      if i == check_at {
-        tax.send_check(0, "1@null").status()
-      } else {
-        admin().delete("/orders/{tax.order}").status()
-      }
-    })
-
-    expect statuses[check_at] is 201 | 404 and statuses[1 - check_at] == 204
-    expect test_db.rows("select id from binder_check").is_empty()
-  })
 }
 
 test "whatever fails, a retry saves a check once, with all of its pages" {

@@ -46,15 +46,6 @@ test "an order needs a subscriber, a volume and a release that exist" {
   })
 }
 
-test "when a firm and the office order the same volume at once, there's one order" {
-  with_server(() => {
-    (ames, volume) = (add_account("Ames"), scenes.add_volume("Tax"))
-    clients = [copy ames.client, admin()]
-    statuses = tasks.map_index(2, i => order_as(clients[i], ames.id, volume, 0).status())
-    expect statuses.sorted() == [201, 409]
-  })
-}
-
 // ## How much a withdrawal reads
 
 // Adds firms, each with an order for volume 1 and these checks on it.

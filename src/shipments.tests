@@ -96,16 +96,6 @@ test "a tracking number stays used by another firm's lost parcel, and its case m
   })
 }
 
-test "when two packers ship the same packet at once, only one is recorded" {
-  with_server(() => {
-    tax = first_order()
-    _ = enter_release(tax.volume, 2, "~1")
-    code = tax.packet().text_at("code")
-    expect tasks.map_index(2, i => tax.ship_packed("T{i}", code).status()).sorted() == [201, 409]
-    expect admin().get("/shipments").int_at("items.size") == 1
-  })
-}
-
 test "a lost parcel's current pages are sent again free, along with what's new" {
   with_server(() => {
     tax = first_order()

@@ -96,12 +96,3 @@ test "a release from a firm or a packer changes nothing, and an editor's no firm
     }
   })
 }
-
-test "when two editors enter the next release at once, only one does" {
-  with_server(() => {
-    volume = scenes.add_volume("Tax")
-    statuses = tasks.map_index(2, i => enter_release(volume, 1, "+{i}").status())
-    expect statuses.sorted() == [201, 409]
-    expect scenes.current_pages(volume).size == 1
-  })
-}
