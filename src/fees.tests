@@ -181,7 +181,7 @@ test "a lost page that a check has since found brings the fee if it goes missing
   })
 }
 
-test "so it does if that later check finds an older edition in its place" {
+test "a lost page that a check has since found brings the fee if an older edition replaces it" {
   with_server(() => {
     tax = after_first_packet()
     _ = (lose(1), tax.send_check(1, "1-1@2"), tax.ship("T2"), tax.send_check(2, "1-1@1"))
@@ -189,7 +189,7 @@ test "so it does if that later check finds an older edition in its place" {
   })
 }
 
-test "it doesn't if the check that found it was corrected, or found another edition" {
+test "a lost page brings no fee if the check that found it was corrected, or saw another edition" {
   with_server(() => {
     tax = after_first_packet()
     _ = (lose(1), tax.send_check(1, "1-1@1 1-4@2"), tax.send_check(1, "1-4@null"))

@@ -57,7 +57,7 @@ test "a withdrawn page that a lost parcel may have left is removed, until that r
   })
 }
 
-test "that removal names the edition in the last lost parcel, and is in filing order" {
+test "a withdrawn page's removal names the last lost parcel's edition, and is in filing order" {
   with_server(() => {
     (tax, a) = after_parcel_a()
     _ = lose(a)
@@ -71,7 +71,7 @@ test "that removal names the edition in the last lost parcel, and is in filing o
   })
 }
 
-test "a packet that was packed without that removal is stale" {
+test "a packet is stale once a loss has added a withdrawn page's removal to it" {
   with_server(() => {
     (tax, a) = after_parcel_a()
     _ = lose(a)

@@ -426,7 +426,7 @@ test "a firm ends up with the current pages, and pays for them as if no parcel w
   play(behind, events)
 }
 
-test "so it does when old parcels are found to be lost, one after another" {
+test "a firm gets the current pages and pays once, as old parcels are found lost one by one" {
   play(each(0, 1, 2), [
     :ship,
     :release([:dropped, :printed, :printed]),
@@ -479,7 +479,7 @@ fn draw_event(edit rng: random.Rng) -> Event {
 // Each history is long, so there are few. The type bounds how many are tried.
 type Seed = Int where 0 <= it < 16
 
-test "so do two firms with two volumes each, who also pause, withdraw and order again" (
+test "two firms on two volumes match the model, as they also pause, withdraw and order again" (
   seed: Seed,
 ) {
   set_time_limit(5m)

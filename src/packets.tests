@@ -154,7 +154,7 @@ test "SQL reads just the history that the proofs take it to read" (start: Nth, w
   check_against_ledger(start, writes)
 }
 
-test "so it does when a page was in three parcels, and the second is lost" {
+test "SQL matches the ledger when a page was in three parcels, and the second is lost" {
   reprint = Write.release([:replace, none, none, none])
   check_against_ledger(each(0, 1, 2), [
     :ship,
@@ -169,7 +169,7 @@ test "so it does when a page was in three parcels, and the second is lost" {
   ])
 }
 
-test "so it does when a page's later parcels are all lost, and the last of them removed it" {
+test "SQL matches the ledger when a page's later parcels are all lost, and the last removed it" {
   reprint = Write.release([:replace, none, none, none])
   check_against_ledger(each(0, 1, 2), [
     :ship,
@@ -186,7 +186,7 @@ test "so it does when a page's later parcels are all lost, and the last of them 
   ])
 }
 
-test "so it does when a page is checked again and again, after earlier and later packets" {
+test "SQL matches the ledger when a page is checked often, after earlier and later packets" {
   check_against_ledger(each(1, 2), [
     :report(0, :c, none),
     :ship,
@@ -201,7 +201,7 @@ test "so it does when a page is checked again and again, after earlier and later
   ])
 }
 
-test "so it does when a lost page turns up, and then goes missing" {
+test "SQL matches the ledger when a lost page turns up, and then goes missing" {
   check_against_ledger(1, [
     :ship,
     :lose(0),
