@@ -1,5 +1,5 @@
 // Runs generated histories on the server, and on a model of firms with real binders. The model is
-// written from SPEC.md and NOTES.md, and calls none of the server's code.
+// written from SPEC.md, README.md and NOTES.md, and calls none of the server's code.
 import keys
 import random
 import server/scenarios { Reply }
@@ -33,7 +33,10 @@ type Pages = Map<Text, Int>  // the release that printed each page
 
 data Instruction { page: Text, put_in: Int? }
 data Parcel { id: Int, through: Int, instructions: List<Instruction>, is_lost: Bool = false }
-data Report { after_packet: Int, found: List<Instruction> }
+
+// of a check. The release is none if the page is missing.
+data Finding { page: Text, release: Int? }
+data Report { after_packet: Int, found: List<Finding> }
 data Packed { code: Text, number: Int, steps: Text, handling: Int }
 
 data Volume { id: Int, after_release: List<Pages> = [Map()] }
@@ -84,17 +87,21 @@ fn Volume.release(edit self, fates: [Fate]) {
 
 // ## Binders
 
+// Leaves this edition at the page, or else nothing.
+fn set_page(edit binder: Pages, page: Str, edition: Int?) {
+  _ = binder.swap_remove(page)
+  if edition is some(release) { binder[page] = release }
+}
+
 fn follow(edit binder: Pages, instructions: [Instruction]) {
-  for instruction in instructions {
-    _ = binder.swap_remove(instruction.page)
-    if instruction.put_in is some(release) { binder[instruction.page] = release }
-  }
+  for instruction in instructions { set_page(edit binder, instruction.page, instruction.put_in) }
 }
 
 // Makes the binder what the checks after this packet found it to be.
 fn Order.correct(self, edit binder: Pages, packet: Int) {
   for report in @reports {
-    if report.after_packet == packet { follow(edit binder, report.found) }
+    if report.after_packet != packet { continue }
+    for found in report.found { set_page(edit binder, found.page, found.release) }
   }
 }
 
@@ -197,10 +204,10 @@ fn Order.read_sheet(self, id: Int, volume: Volume) -> List<Instruction> {
       Instruction { page, put_in: none }
     }
     [verb, "page", page, "enclosed", "from", "release", release, ..] => {
-      found = Instruction { page: page.trim_suffix(","), put_in: release.to_int() }
-      expect verb == if binder.has(found.page) { "Replace" } else { "Add" }
-      expect line.ends_with("(sent again, no charge)") == @was_shipped(found)
-      found
+      instruction = Instruction { page: page.trim_suffix(","), put_in: release.to_int() }
+      expect verb == if binder.has(instruction.page) { "Replace" } else { "Add" }
+      expect line.ends_with("(sent again, no charge)") == @was_shipped(instruction)
+      instruction
     }
     else => panic("the firm can't follow {line}")
   })
@@ -273,10 +280,10 @@ fn Order.send(edit self, report: Report, volume: Volume) {
   through = @parcels.get(report.after_packet - 1)?.through else @start_release
   so_far = volume.after_release[..through + 1]
   first_wrong = report.found.find_where(found => not so_far.any(pages => {
-    pages.has(found.page) and (found.put_in is none or pages.get(found.page) == found.put_in)
+    pages.has(found.page) and (found.release is none or pages.get(found.page) == found.release)
   }))
 
-  written = report.found.map(found => "{found.page}@{found.put_in.map(n => "{n}") else "null"}")
+  written = report.found.map(found => "{found.page}@{found.release.map(n => "{n}") else "null"}")
   reply = @server.send_check(report.after_packet, written.join(" "))
   if first_wrong is some(at) {
     expect reply.status() == 409 and reply.text_at("field") == "pages[{at}]"
@@ -295,16 +302,16 @@ fn Order.send(edit self, report: Report, volume: Volume) {
 
 // What's reported needn't be true, or even possible.
 fn Order.report(edit self, back: Nth, sights: [Sight], volume: Volume) {
-  var found = List<Instruction>()
+  var found = List<Finding>()
   for at, sight in sights.first_items(labels.size) {
     page = labels[at]
-    put_in = match sight {
+    release = match sight {
       :unchecked => continue
       :missing => none
       :found(ago) => volume.after_release[max(volume.latest() - ago, 0)].get(page)
     }
 
-    found.push(Instruction { page, put_in })
+    found.push(Finding { page, release })
   }
 
   @send(Report { after_packet: max(@parcels.size - back, 0), found }, volume)
@@ -553,8 +560,7 @@ test "a clerk who does as the sheets say ends up with the current pages, however
 fn rough_up(edit binder: Pages, volume: Volume, through: Int, edit rng: random.Rng) {
   for page in labels {
     if rng.below(3) > 0 { continue }
-    put_in = volume.after_release[rng.below(through + 1)].get(page)
-    follow(edit binder, [Instruction { page, put_in }])
+    set_page(edit binder, page, volume.after_release[rng.below(through + 1)].get(page))
   }
 }
 
@@ -566,10 +572,7 @@ fn true_report(order: Order, after_packet: Int, binder: Pages) -> Report {
       != held.filter(line => line.cut('@').0 == page)
   })
 
-  Report {
-    after_packet,
-    found: differing.map(page => Instruction { page, put_in: binder.get(page) }),
-  }
+  Report { after_packet, found: differing.map(page => Finding { page, release: binder.get(page) }) }
 }
 
 test "whatever happened to a binder, a true check and the later packets leave the current pages" (
