@@ -1,39 +1,28 @@
 #!/usr/bin/env python3
-"""Runs the built server on an order that's withdrawn with thousands of checks, among other firms.
-
-It can take a minute, so the gate leaves it out. Run `stet build`, and then from the same folder:
-
-    DATA=$(mktemp -d) kit/bin/with-database slow/withdrawal.py
-"""
-import os
+"""Runs the built server on an order that's withdrawn with thousands of checks, among others."""
 import random
-import sys
 from concurrent.futures import ThreadPoolExecutor
 
-os.environ.setdefault("PROGRAM", "tmp/main")
-os.environ["URL"] = f"http://127.0.0.1:{os.environ.setdefault('PORT', '8089')}"
-sys.path.insert(0, "test")
-from real_size import MOST_CHANGES, call, check, new_order, release, run, run_sql
+from harness import PAGES, add_volume, call, check, new_order, packet, release, run, run_sql
 
 
 def seen_by(order):
     checks = call("GET", f"/orders/{order['id']}/checks")["items"]
     contents = [call("GET", f"/checks/{saved['id']}") for saved in checks]
-    return contents, call("GET", f"/orders/{order['id']}/packet")
+    return contents, packet(order)
 
 
 def many_checks():
-    volume = call("POST", "/volumes", {"title": "Audited"})["id"]
-    pages = [str(n) for n in range(MOST_CHANGES)]
-    release(volume, 1, "add", pages, 10)
+    volume = add_volume("Audited")
+    release(volume, 1, "add", PAGES, 10)
     rng = random.Random(7)
     others = [new_order(volume, 1) for _ in range(200)]
     for order in others:
-        check(order, 0, rng.sample(pages, 20), None)
+        check(order, 0, rng.sample(PAGES, 20), None)
     before = [seen_by(order) for order in others]
 
     mistaken = new_order(volume, 1)
-    samples = [rng.sample(pages, 20) for _ in range(6000)]
+    samples = [rng.sample(PAGES, 20) for _ in range(6000)]
     with ThreadPoolExecutor(4) as clerks:
         list(clerks.map(lambda missing: check(mistaken, 0, missing, None), samples))
     run_sql("analyze standing_order, binder_check, checked_page")

@@ -3,27 +3,19 @@
 import time
 from concurrent.futures import ThreadPoolExecutor
 
-from real_size import MOST_CHANGES, call, new_order, release, run
+from harness import MOST_CHANGES, add_volume, call, new_order, pack, release, run, ship_packed
 
 
 def rush(release_count, packer_count):
-    volume = call("POST", "/volumes", {"title": "Rushed"})["id"]
+    volume = add_volume("Rushed")
     for number in range(1, release_count + 1):
         release(volume, number, "add", [f"{number}-{n}" for n in range(MOST_CHANGES)], 10)
     orders = [new_order(volume, 0) for _ in range(24)]
-    parcels = [
-        {
-            "subscriber_id": order["subscriber_id"],
-            "volume_id": volume,
-            "tracking": f"T{order['id']}",
-            "packet_code": call("GET", f"/orders/{order['id']}/packet")["code"],
-        }
-        for order in orders
-    ]
+    parcels = [pack(order) for order in orders]
 
     def record(parcel):
         began = time.monotonic()
-        return call("POST", "/shipments", parcel)["id"], time.monotonic() - began
+        return ship_packed(parcel)["id"], time.monotonic() - began
 
     with ThreadPoolExecutor(packer_count) as packers:
         ids, waits = zip(*packers.map(record, parcels))
