@@ -3,7 +3,7 @@
 // A binder needn't match any release, since a parcel can be lost while a later one arrives. So the
 // packet is worked out page by page, from what the binder holds and what's current. A parcel that's
 // recorded as lost may have been filed all the same, so its withdrawn pages are taken out too.
-// A firm may also report what it really holds, in a check that overrules all that came before it.
+// A firm may also report what it really holds, in a check, and that page then starts afresh.
 import json { Json }
 import sql { Row }
 import ./pages { Change, Label, PagePrice, edition, newest_change }
@@ -70,7 +70,7 @@ pub spec fn History.baseline(self, page: Label) -> Baseline {
   }
 }
 
-// The step is at this page, and no check has overruled it.
+// The step is at this page, and was shipped after its last check, if it has had one.
 pub spec fn counts(step: Sent, base: Baseline) -> Bool {
   step.page == base.page and not (base.checked_after is some(packet) and step.packet <= packet)
 }
@@ -161,7 +161,8 @@ pub fn History.checked(self) -> Map<Label, Finding> {
   checked
 }
 
-fn is_overruled(step: Sent, checked: Map<Label, Finding>) -> Bool {
+// A check that follows this step's packet, or a later one, names its page.
+fn was_checked_since(step: Sent, checked: Map<Label, Finding>) -> Bool {
   checked.get(step.page) is some(finding) and step.packet <= finding.after_packet
 }
 
@@ -189,7 +190,7 @@ pub fn History.binder(self) -> Map<Label, Int> {
   for at, step in @sent {
     invariant every page: Label { binder.get(page) == filed(@baseline(page), @sent[..at]) }
 
-    if step.is_lost or is_overruled(step, checked) { continue }
+    if step.is_lost or was_checked_since(step, checked) { continue }
     match step.put_in {
       some(release) => binder[step.page] = release
       none => _ = binder.swap_remove(step.page)
@@ -208,7 +209,7 @@ fn History.strays(self) -> Map<Label, Int> {
   for at, step in @sent {
     invariant every page: Label { strays.get(page) == stray(@baseline(page), @sent[..at]) }
 
-    if is_overruled(step, checked) { continue }
+    if was_checked_since(step, checked) { continue }
     if not step.is_lost {
       _ = strays.swap_remove(step.page)
     } else if step.put_in is some(release) {
@@ -365,7 +366,7 @@ pub fn History.reported_gone(self, steps: [Step]) -> List<Sent> {
   for step in steps {
     if not step.is_resent { continue }
     earlier = last_sent.get((step.page, step.put_in)) else panic("it was shipped before")
-    if is_overruled(earlier, checked) { gone.push(earlier) }
+    if was_checked_since(earlier, checked) { gone.push(earlier) }
   }
 
   gone

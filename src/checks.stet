@@ -15,7 +15,7 @@ import ./lists { Unfiltered }
 import ./locks
 import ./orders { Order }
 import ./packets
-import ./pages { Label }
+import ./pages { FiledPage, Label }
 import ./volumes
 
 pub fn add_routes(edit router: http.Router<Text>) {
@@ -27,18 +27,22 @@ pub fn add_routes(edit router: http.Router<Text>) {
   })
 }
 
-// The release that a packet was current through. Packet 0 is the order's start. Fails with 400 if
-// there's no such packet.
-fn through_release(edit tx: Tx, user: User, order: Order, packet: Int) -> Int {
+// The release that a packet was current through, or none if it hasn't been shipped. Packet 0 is the
+// order's start.
+fn release_of_packet(edit tx: Tx, user: User, order: Order, packet: Int) -> Int? {
   if packet == 0 { return order.start_release }
   tx.one<Int>("""
     select through_release from {user.shipments()}
     where order_id = {order.id} and number = {packet}
     """)
-    else fail error.with_field(
-      error.bad_request("must be 0 to {packets.last_number(edit tx, user, order)}"),
-      "after_packet",
-    )
+}
+
+// The 400 for an `after_packet` that hasn't been shipped.
+fn no_such_packet(edit tx: Tx, user: User, order: Order) -> error.Error {
+  error.with_field(
+    error.bad_request("must be 0 to {packets.last_number(edit tx, user, order)}"),
+    "after_packet",
+  )
 }
 
 // ## The checklist
@@ -46,7 +50,6 @@ fn through_release(edit tx: Tx, user: User, order: Order, packet: Int) -> Int {
 data Place { after_packet: Int? = none }
 Place is http.Query { null_is_none = false }
 
-data FiledPage is Json { page: Label, release: Int }
 data Checklist is Json { after_packet: Int, pages: List<FiledPage> }
 
 // Has just what decides each page's edition after this packet, so it's no use for charges.
@@ -76,12 +79,12 @@ fn show_checklist(
   lists.insist_on(request, place)
   order = error.found(tx.find<Order>(user.orders(), id))
   after_packet = place.after_packet else packets.last_number(edit tx, user, order)
-  _ = through_release(edit tx, user, order, after_packet)
+  if release_of_packet(edit tx, user, order, after_packet) is none {
+    fail no_such_packet(edit tx, user, order)
+  }
 
   binder = history_until(edit tx, user, order, after_packet).binder()
-  var listed = binder.map((page, release) => FiledPage { page, release })
-  listed.sort_by(entry => pages.filing_key(entry.page))
-  Checklist { after_packet, pages: listed }
+  Checklist { after_packet, pages: pages.in_filing_order(binder, release => release) }
 }
 
 // ## Checks
@@ -170,7 +173,9 @@ fn overruled_among(edit tx: Tx, user: User, saved: Check, entries: [Entry]) -> L
 // pages that the reply lists as overruled.
 fn record_check(buyer: Buyer, edit tx: Tx, id: Int, new: NewCheck) -> Created<Receipt> {
   order = error.found(locks.on_order(edit tx, buyer.user, id))
-  through = through_release(edit tx, buyer.user, order, new.after_packet)
+  through = release_of_packet(edit tx, buyer.user, order, new.after_packet)
+    else fail no_such_packet(edit tx, buyer.user, order)
+
   entries = read_entries(new.pages)
   if first_unprinted(edit tx, order.volume_id, entries, through) is some(at) {
     fail error.with_field(

@@ -219,7 +219,7 @@ test "a page that's already on its way isn't sent twice, and is owed again if th
   })
 }
 
-test "a check overrules what a lost parcel may have left, whenever the loss is recorded" {
+test "a check settles what a lost parcel may have left, whenever the loss is recorded" {
   is_lost_first = each(true, false)
   with_server(() => {
     tax = after_first_packet()

@@ -363,7 +363,7 @@ pub Migrations is db.Schema {
           execute function refuse_dropped_page()
         """,
     ),
-    // A check at a later place would overrule packets that haven't been shipped yet.
+    // A check at a later place would hide the steps of packets that haven't been shipped yet.
     db_rules.on_insert(
       "check_follows_a_packet",
       "binder_check",

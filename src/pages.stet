@@ -116,3 +116,14 @@ pub fn filing_key(page: Label) -> List<u8> {
   key.extend(page)
   key
 }
+
+// A line of a binder's checklist, or of a volume's current pages.
+pub data FiledPage { page: Label, release: Int }
+pub FiledPage is Json
+
+// Lists each page with the release that printed it, in filing order.
+pub fn in_filing_order<T>(pages: Map<Label, T>, release_of: fn(T) -> Int) -> List<FiledPage> {
+  var listed = pages.map((page, value) => FiledPage { page, release: release_of(value) })
+  listed.sort_by(entry => filing_key(entry.page))
+  listed
+}

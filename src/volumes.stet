@@ -11,7 +11,7 @@ import server/verbs { Verbs }
 import ./access { Editor, User, Volumes }
 import ./lists { Unfiltered }
 import ./locks
-import ./pages { Action, Change, Edit, Label, Mistake, PagePrice }
+import ./pages { Action, Change, Edit, FiledPage, Label, Mistake, PagePrice }
 
 pub fn add_routes(edit router: http.Router<Text>) {
   router.change("POST /volumes", add_volume)
@@ -135,15 +135,15 @@ pub fn last_changes(edit tx: Tx, volume_id: Int, labels: [Label], through: Int) 
     """)
 }
 
-data CurrentPage is Json { page: Label, release: Int }
-data Checklist is Json { latest_release: Int, pages: List<CurrentPage> }
+data CurrentPages is Json { latest_release: Int, pages: List<FiledPage> }
 
 // What an up-to-date binder holds, in filing order.
-fn list_pages(_: User, edit tx: Tx, id: Int) -> Checklist {
+fn list_pages(_: User, edit tx: Tx, id: Int) -> CurrentPages {
   volume = find(edit tx, id)
   labels = all_labels(edit tx, id)
   current = pages.pages_after(last_changes(edit tx, id, labels, through: volume.latest_release))
-  var listed = current.map((page, change) => CurrentPage { page, release: change.release })
-  listed.sort_by(entry => pages.filing_key(entry.page))
-  Checklist { latest_release: volume.latest_release, pages: listed }
+  CurrentPages {
+    latest_release: volume.latest_release,
+    pages: pages.in_filing_order(current, change => change.release),
+  }
 }
