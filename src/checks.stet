@@ -7,16 +7,13 @@ import server/db { Page, Tx }
 import server/http { Created }
 import server/owned
 import server/row
-import server/row_ids
 import server/verbs { Verbs }
 import ./access { Buyer, User }
-import ./catch_up { History, Sent }
+import ./histories { Overruled }
 import ./lists { Unfiltered }
 import ./locks
 import ./orders { Order }
-import ./packets
 import ./pages { FiledPage, Label }
-import ./volumes
 
 pub fn add_routes(edit router: http.Router<Text>) {
   router.query("GET /orders/:id/binder", show_checklist)
@@ -27,20 +24,10 @@ pub fn add_routes(edit router: http.Router<Text>) {
   })
 }
 
-// The release that a packet was current through, or none if it hasn't been shipped. Packet 0 is the
-// order's start.
-fn release_of_packet(edit tx: Tx, user: User, order: Order, packet: Int) -> Int? {
-  if packet == 0 { return order.start_release }
-  tx.one<Int>("""
-    select through_release from {user.shipments()}
-    where order_id = {order.id} and number = {packet}
-    """)
-}
-
 // The 400 for an `after_packet` that hasn't been shipped.
 fn no_such_packet(edit tx: Tx, user: User, order: Order) -> error.Error {
   error.with_field(
-    error.bad_request("must be 0 to {packets.last_number(edit tx, user, order)}"),
+    error.bad_request("must be 0 to {histories.last_packet(edit tx, user, order)}"),
     "after_packet",
   )
 }
@@ -52,23 +39,6 @@ Place is http.Query { null_is_none = false }
 
 data Checklist is Json { after_packet: Int, pages: List<FiledPage> }
 
-// Has just what decides each page's edition after this packet, so it's no use for charges.
-fn history_until(edit tx: Tx, user: User, order: Order, packet: Int) -> History {
-  labels = volumes.all_labels(edit tx, order.volume_id)
-  changes = volumes.last_changes(edit tx, order.volume_id, labels, through: order.start_release)
-  sent = tx.all<Sent>("""
-    select distinct on (page) shipment_number as packet, page, put_in, false as is_lost
-    from {user.shipped_steps()}
-    where order_id = {order.id} and shipment_number <= {packet} and shipment_number not in (
-      select number from {user.shipments()} parcel
-      where parcel.order_id = {order.id} and parcel.lost_at is not null)
-    order by page, shipment_number desc
-    """)
-
-  findings = packets.last_findings(edit tx, user, order, through: packet)
-  History { changes, start_release: order.start_release, sent, findings }
-}
-
 fn show_checklist(
   user: User,
   edit tx: Tx,
@@ -78,12 +48,12 @@ fn show_checklist(
 ) -> Checklist {
   lists.insist_on(request, place)
   order = error.found(tx.find<Order>(user.orders(), id))
-  after_packet = place.after_packet else packets.last_number(edit tx, user, order)
-  if release_of_packet(edit tx, user, order, after_packet) is none {
+  after_packet = place.after_packet else histories.last_packet(edit tx, user, order)
+  if histories.release_of_packet(edit tx, user, order, after_packet) is none {
     fail no_such_packet(edit tx, user, order)
   }
 
-  binder = history_until(edit tx, user, order, after_packet).binder()
+  binder = histories.for_checklist(edit tx, user, order, after_packet).binder()
   Checklist { after_packet, pages: pages.in_filing_order(binder, release => release) }
 }
 
@@ -105,12 +75,6 @@ data Check is Json, Row {
   page_count: Int,
   checked_at: Moment,
 }
-
-// A page of a check that an earlier check names after a higher packet, and the highest of those.
-data Overruled is Json, Row { page: Label, after_packet: Int }
-
-// The labels are the caller's own, so a repeat of the request may always show them.
-Overruled is row_ids.Searchable { skip page }
 
 data Receipt is Json { summary: format.Flat<Check>, overruled: List<Overruled> }
 
@@ -135,9 +99,9 @@ fn read_entries(sent: [NewEntry]) -> List<Entry> {
   entries
 }
 
-// Returns the position of the first entry whose edition hadn't been printed by the release
-// `through`. Any edition will do for a page that's missing, since `least` ignores a null.
-fn first_unprinted(edit tx: Tx, volume_id: Int, entries: [Entry], through: Int) -> Int? {
+// Returns the position of the first entry whose edition hadn't been printed by `through_release`.
+// Any edition will do for a page that's missing, since `least` ignores a null.
+fn first_unprinted(edit tx: Tx, volume_id: Int, entries: [Entry], through_release: Int) -> Int? {
   labels = entries.map(entry => copy entry.page)
   releases = entries.map(entry => entry.release)
   tx.one<Int>("""
@@ -146,40 +110,24 @@ fn first_unprinted(edit tx: Tx, volume_id: Int, entries: [Entry], through: Int) 
     left join lateral (
       select found.release from {access.page_changes()} found
       where found.volume_id = {volume_id} and found.page = wanted.page and found.action <> 'remove'
-        and found.release between coalesce(wanted.release, 1) and least(wanted.release, {through})
+        and found.release between coalesce(wanted.release, 1)
+          and least(wanted.release, {through_release})
       order by found.release limit 1) printed on true
     where printed.release is null order by wanted.place limit 1
     """)
-}
-
-// Returns them in filing order. `lateral` and `+ 0` make Postgres look each page up by the index
-// checked_page_by_page.
-fn overruled_among(edit tx: Tx, user: User, saved: Check, entries: [Entry]) -> List<Overruled> {
-  labels = entries.map(entry => copy entry.page)
-  var overruled = tx.all<Overruled>("""
-    select wanted.page, higher.after_packet from unnest({labels}::text[]) wanted (page)
-    cross join lateral (
-      select found.after_packet from {user.checked_pages()} found
-      where found.order_id + 0 = {saved.order_id} and found.page = wanted.page
-        and found.after_packet > {saved.after_packet}
-      order by found.after_packet desc limit 1) higher
-    """)
-
-  overruled.sort_by(entry => pages.filing_key(entry.page))
-  overruled
 }
 
 // Nothing is sent from here. The order's next packet puts right whatever was found, except at the
 // pages that the reply lists as overruled.
 fn record_check(buyer: Buyer, edit tx: Tx, id: Int, new: NewCheck) -> Created<Receipt> {
   order = error.found(locks.on_order(edit tx, buyer.user, id))
-  through = release_of_packet(edit tx, buyer.user, order, new.after_packet)
+  through_release = histories.release_of_packet(edit tx, buyer.user, order, new.after_packet)
     else fail no_such_packet(edit tx, buyer.user, order)
 
   entries = read_entries(new.pages)
-  if first_unprinted(edit tx, order.volume_id, entries, through) is some(at) {
+  if first_unprinted(edit tx, order.volume_id, entries, through_release) is some(at) {
     fail error.with_field(
-      error.conflict("hadn't been printed by release {through}", code: "no_such_edition"),
+      error.conflict("hadn't been printed by release {through_release}", code: "no_such_edition"),
       "pages[{at}]",
     )
   }
@@ -196,7 +144,8 @@ fn record_check(buyer: Buyer, edit tx: Tx, id: Int, new: NewCheck) -> Created<Re
     entry,
   })
 
-  overruled = overruled_among(edit tx, buyer.user, saved, entries)
+  labels = entries.map(entry => copy entry.page)
+  overruled = histories.overruled_among(edit tx, buyer.user, order, new.after_packet, labels)
   _ = tx.insert_all(buyer.checked_pages(), rows)
   Created(Receipt { summary: format.Flat(saved), overruled })
 }

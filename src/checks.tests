@@ -333,18 +333,19 @@ test "finding what's overruled reads a few rows for each page, however many chec
       () => often_checked(page_count, 30),
     )
 
-    entries = List.filled_by(page_count, page => Entry { page: "{page}", release: none })
-    saved = Check {
-      id: 33,
-      order_id: tax.order,
-      after_packet: 0,
-      page_count,
-      checked_at: Clock.now(),
+    labels: List<Label> = List.filled_by(page_count, page => "{page}")
+    order = Order {
+      id: tax.order,
+      subscriber_id: tax.firm.id,
+      volume_id: tax.volume,
+      start_release: 0,
+      is_active: true,
     }
 
     for user in [access.office_user(), access.firm_user(tax.firm.id)] {
       counts = reads.count(tx => {
-        expect overruled_among(edit tx, user, saved, entries).size == page_count
+        expect histories.overruled_among(edit tx, user, order, after_packet: 0, labels).size
+          == page_count
       })
 
       expect counts.rows <= 5 * page_count

@@ -1,6 +1,6 @@
 // Why a packet can be worked out from just the pages that are in doubt.
 //
-// The routes give `History.steps` only a part of a binder's history, which packets.stet picks out
+// The routes give `History.steps` only a part of a binder's history, which histories.stet picks out
 // in SQL. A Ledger is the whole of it, with a method for each write that the routes allow. The
 // server never makes one. It's here for the proofs, and packets.tests compares one with the SQL.
 import ./catch_up {
@@ -99,7 +99,7 @@ spec fn is_left_alone(base: Baseline, sent: [Sent], release: Int) -> Bool {
   }
 }
 
-// This is what `packets.pages_in_doubt` asks in SQL.
+// This is what `histories.pages_in_doubt` asks in SQL.
 fn is_in_doubt(history: History, shipped_through: Int, page: Label) -> Bool {
   history.changes.any(change => change.page == page and change.release > shipped_through)
     or history.sent.any(step => step.page == page and step.is_lost)
@@ -207,7 +207,7 @@ fn outlasts(earlier: Sent, step: Sent) -> Bool {
   earlier.page != step.page or (step.is_lost and not earlier.is_lost)
 }
 
-// This is what `packets.last_steps` reads in SQL.
+// This is what `histories.last_steps` reads in SQL.
 fn last_steps(sent: [Sent]) -> List<Sent> {
   claim every page: Label { sent_at(result, page) == steps_that_count(sent, page) }
 
@@ -229,7 +229,7 @@ fn last_steps(sent: [Sent]) -> List<Sent> {
   kept
 }
 
-// This is what `packets.history_of` reads in SQL.
+// This is what `histories.for_next_packet` reads in SQL.
 pub fn Ledger.part_in_doubt(self) -> History {
   claim is_part_in_doubt(result, @history, @shipped_through)
 
@@ -353,7 +353,9 @@ pub fn Ledger.steps_from(self, part: History) -> List<Step> {
 
 // ## The handling fee
 
-// No later check after the same packet says otherwise. `packets.sightings` reads these in SQL.
+// No later check after the same packet says otherwise. `histories.sightings` reads just one of
+// these for each page, with the newest edition and the highest packet. That it gives the same fee
+// as they all do is only tested.
 fn is_uncorrected(history: History, finding: Finding) -> Bool {
   history.findings.last_where(other => {
     other.page == finding.page and other.after_packet == finding.after_packet

@@ -2,6 +2,7 @@ import keys
 import server/db { Db }
 import server/scenarios
 import server/test_db
+import ./catch_up { Finding, History }
 import ./in_doubt { Ledger }
 import ./pages { Action, Edit }
 import ./reads { Sampled }
@@ -74,7 +75,13 @@ data Parcel { id: Int, from: Int, to: Int }
 
 fn history_in_sql(order_id: Int) -> History {
   user = access.office_user()
-  db.snapshot(tx => history_of(edit tx, user, error.found(tx.find<Order>(user.orders(), order_id))))
+  db.snapshot(
+    tx => histories.for_next_packet(
+      edit tx,
+      user,
+      error.found(tx.find<Order>(user.orders(), order_id)),
+    )
+  )
 }
 
 // The proofs allow any order, as long as each page's shipments keep theirs. The sort is stable.

@@ -74,7 +74,7 @@ fn add_release(editor: Editor, edit tx: Tx, id: Int, new: NewRelease) -> Created
   }
 
   labels = Set.of(new.changes.map(asked => copy asked.page)).keys()
-  earlier = last_changes(edit tx, id, labels, through: latest)
+  earlier = last_changes(edit tx, id, labels, through_release: latest)
   if pages.first_mistake(earlier, new.changes) is some((at, mistake)) {
     fail error.with_field(explain(mistake), "changes[{at}].page")
   }
@@ -117,12 +117,17 @@ pub fn all_labels(edit tx: Tx, id: Int) -> List<Label> {
   tx.all<Label>("select distinct page from {access.page_changes()} where volume_id = {id}")
 }
 
-// The last change to each of these pages, up to and including the release `through`.
+// The last change to each of these pages, up to and including `through_release`.
 //
 // `lateral` makes Postgres look each page up by the key. With `page = any(…)` it may compare every
 // row with every label, which takes seconds for a large release. Releases are numbered from 1 with
 // no gaps, so their prices are read once, into an array.
-pub fn last_changes(edit tx: Tx, volume_id: Int, labels: [Label], through: Int) -> List<Change> {
+pub fn last_changes(
+  edit tx: Tx,
+  volume_id: Int,
+  labels: [Label],
+  through_release: Int,
+) -> List<Change> {
   tx.all<Change>("""
     select change.page, change.release, change.action,
       (array(select cents_per_page from {access.releases()} priced
@@ -130,7 +135,8 @@ pub fn last_changes(edit tx: Tx, volume_id: Int, labels: [Label], through: Int) 
     from unnest({labels}::text[]) wanted (page)
     cross join lateral (
       select * from {access.page_changes()} found
-      where found.volume_id = {volume_id} and found.page = wanted.page and found.release <= {through}
+      where found.volume_id = {volume_id} and found.page = wanted.page
+        and found.release <= {through_release}
       order by found.release desc limit 1) change
     """)
 }
@@ -141,7 +147,8 @@ data CurrentPages is Json { latest_release: Int, pages: List<FiledPage> }
 fn list_pages(_: User, edit tx: Tx, id: Int) -> CurrentPages {
   volume = find(edit tx, id)
   labels = all_labels(edit tx, id)
-  current = pages.pages_after(last_changes(edit tx, id, labels, through: volume.latest_release))
+  current =
+    pages.pages_after(last_changes(edit tx, id, labels, through_release: volume.latest_release))
   CurrentPages {
     latest_release: volume.latest_release,
     pages: pages.in_filing_order(current, change => change.release),
