@@ -1,4 +1,39 @@
 // The tables, and the rules that the database keeps whichever route writes to it.
+//
+// The steps below are a history, and some undo others. This is what's in force once they've all
+// run, besides each table's keys and the constraints that have no name. Keep it true when you add a
+// step.
+//
+// account
+//   rules    admin_has_no_stored_token
+// volume
+//   rules    releases_are_in_turn
+// release
+//   rules    release_is_final, release_is_kept
+// page_change
+//   rules    change_is_final, change_is_kept, change_comes_with_release
+//   indexes  page_change_since
+// standing_order
+//   rules    order_starts_at_a_release, order_only_pauses
+//   indexes  standing_order_by_volume
+// shipment, to which later steps add lost_at, invoice_id and handling_cents
+//   rules    shipment_adds_up_with_fee, shipment_fits_its_order, shipments_are_in_turn,
+//            handling_fee_is_flat, shipment_is_final, parcel_is_final, loss_is_final,
+//            handling_is_final
+//   indexes  shipment_by_invoice, shipment_unbilled
+// shipped_step
+//   rules    only_new_pages_cost, step_is_final, step_is_kept, step_comes_with_shipment
+//   indexes  page_is_new_once, which is unique, and shipped_step_by_place
+// invoice
+//   rules    invoice_adds_up, invoice_is_one_firms, invoice_is_final
+//   indexes  invoice_by_subscriber
+// binder_check
+//   rules    check_adds_up, check_follows_a_packet, check_is_final, check_is_kept
+// checked_page
+//   rules    checked_page_is_final, checked_page_is_kept, and check_adds_up again
+//   indexes  checked_page_by_page
+//
+// What a later step drops is marked "Gone" where it's made.
 import server/db
 import server/db_rules
 import server/idempotency_sql
@@ -23,6 +58,7 @@ pub Migrations is db.Schema {
         insert into account (name, role) values ('admin', 'office')
         """,
     ),
+    // Gone: the index page_change_by_release, which page_change_since replaces.
     db.step(
       "create_volume",
       """
@@ -102,6 +138,7 @@ pub Migrations is db.Schema {
         create index shipment_unbilled on shipment (order_id) where invoice_id is null and cents > 0
         """,
     ),
+    // Gone: shipment_adds_up_with_fee is the rule now.
     db_rules.on_insert(
       "shipment_adds_up",
       "shipment",
@@ -128,6 +165,7 @@ pub Migrations is db.Schema {
             and standing_order.subscriber_id = invoice.subscriber_id)
         """,
     ),
+    // Gone: shipped_step_by_place replaces this index.
     db.step(
       "index_steps_by_page",
       "create index shipped_step_by_page on shipped_step (order_id, page)",
@@ -202,8 +240,7 @@ pub Migrations is db.Schema {
       "shipment",
       "old.lost_at is null or new.lost_at = old.lost_at",
     ),
-    // This adds the count of pages to `shipment_adds_up`. A second rule would cost more, since each
-    // one runs for every step.
+    // Gone: shipment_adds_up_with_fee is the rule now.
     db_rules.on_insert(
       "shipment_adds_up_in_full",
       "shipment",
@@ -266,10 +303,8 @@ pub Migrations is db.Schema {
         """,
     ),
 
-    // Postgres takes a volume that it hasn't sampled to have one change, so any index that starts
-    // with `volume_id` looks as good as the key for finding a page. With this one it would read the
-    // whole volume for each page. The `where` is true of every row, and hides the index from
-    // statements that don't repeat it.
+    // The `where` is true of every row, and hides the index from statements that don't repeat it.
+    // Otherwise they might read the whole volume for each page, as histories.stet explains.
     db.step(
       "index_changes_since",
       """
@@ -290,6 +325,7 @@ pub Migrations is db.Schema {
     ).ignorable(),
 
     // A page's row repeats its check's order and place, so that one index finds what still counts.
+    // Gone: the index checked_page_by_place, which checked_page_by_page replaces.
     db.step(
       "create_binder_check",
       """
@@ -382,6 +418,8 @@ pub Migrations is db.Schema {
         """,
     ),
     db_rules.on_update("handling_is_final", "shipment", "new.handling_cents = old.handling_cents"),
+    // This is one rule for the pages, the charge and the fee. Separate rules would cost more, since
+    // each one runs for every step.
     db_rules.on_insert(
       "shipment_adds_up_with_fee",
       "shipment",
@@ -395,9 +433,8 @@ pub Migrations is db.Schema {
     ),
     db_rules.drop("shipment_adds_up_in_full"),
 
-    // This finds a page's last step without reading its earlier ones. Postgres takes an order that
-    // it hasn't sampled to have one step, so the key looks as good for that, and this index as good
-    // for finding a parcel's steps. The `+ 0` leaves each statement only one of them.
+    // This finds a page's last step without reading its earlier ones. histories.stet explains the
+    // `+ 0`, here and in the next index.
     db.step(
       "index_steps_by_place",
       """

@@ -281,8 +281,14 @@ test "the database refuses to change, drop or add to a check" {
   })
 }
 
+// The steps that an older build had, which end before the first whose SQL has this name in it.
+fn steps_before(name: Str) -> [db.Step] {
+  first = Migrations.steps.find_where(step => step.statement().with_placeholders().contains(name))
+  Migrations.steps[..(first else panic("no step mentions {name}"))]
+}
+
 test "the database drops a token that was stored for the admin, and refuses another" {
-  before_the_rule = Migrations.steps[..33]
+  before_the_rule = steps_before("admin_has_no_stored_token")
   inserts: List<Sql> = [
     "update account set token_hash = 'admin'",
     "insert into account (name, role, token_hash) values ('Olive', 'office', 'olive')",
@@ -297,7 +303,7 @@ test "the database drops a token that was stored for the admin, and refuses anot
 }
 
 test "a shipment that answered a check before there was a fee shows none, and isn't billed one" {
-  before_the_fee = Migrations.steps[..41]
+  before_the_fee = steps_before("handling_cents")
 
   // Each block is a transaction, as the rules need.
   inserts: List<Sql> = [
