@@ -71,16 +71,17 @@ pub spec fn History.baseline(self, page: Label) -> Baseline {
 }
 
 // The step is at this page, and was shipped after its last check, if it has had one.
-pub spec fn counts(step: Sent, base: Baseline) -> Bool {
+pub spec fn is_after_baseline(step: Sent, base: Baseline) -> Bool {
   step.page == base.page and not (base.checked_after is some(packet) and step.packet <= packet)
 }
 
 // What's filed at this page after every parcel that wasn't lost.
 pub spec fn filed(base: Baseline, sent: [Sent]) -> Int? {
-  claim result == base.release or any step in sent { counts(step, base) and step.put_in == result }
+  claim result == base.release
+    or any step in sent { is_after_baseline(step, base) and step.put_in == result }
 
   last = sent.last() else return base.release
-  if counts(last, base) and not last.is_lost { return last.put_in }
+  if is_after_baseline(last, base) and not last.is_lost { return last.put_in }
   filed(base, sent[..sent.size - 1])
 }
 
@@ -94,9 +95,9 @@ pub spec fn may_be_filed(base: Baseline, sent: [Sent], found: Int?) -> Bool {
   claim if found is not none and found == stray(base, sent) { result }
 
   last = sent.last() else return found == base.release
-  if counts(last, base) and not last.is_lost { return found == last.put_in }
+  if is_after_baseline(last, base) and not last.is_lost { return found == last.put_in }
   is_confirmed = base.checked_after is not none and base.release == last.put_in
-  (counts(last, base) and (found == last.put_in or (found is none and not is_confirmed)))
+  (is_after_baseline(last, base) and (found == last.put_in or (found is none and not is_confirmed)))
     or may_be_filed(base, sent[..sent.size - 1], found)
 }
 
@@ -110,8 +111,8 @@ pub spec fn stray(base: Baseline, sent: [Sent]) -> Int? {
   claim result is none or any step in sent { step.page == base.page and step.is_lost }
 
   last = try sent.last()
-  if counts(last, base) and not last.is_lost { return none }
-  if counts(last, base) and last.put_in is not none { return last.put_in }
+  if is_after_baseline(last, base) and not last.is_lost { return none }
+  if is_after_baseline(last, base) and last.put_in is not none { return last.put_in }
   stray(base, sent[..sent.size - 1])
 }
 
@@ -130,7 +131,7 @@ pub spec fn History.outgoing(self, page: Label) -> Int? {
 // What would be filed at this page if every parcel had arrived.
 pub spec fn History.held_without_losses(self, page: Label) -> Int? {
   base = @baseline(page)
-  last = @sent.last_where(step => counts(step, base)) else return base.release
+  last = @sent.last_where(step => is_after_baseline(step, base)) else return base.release
   last.put_in
 }
 
@@ -345,7 +346,7 @@ pub fn History.reported_gone(self, steps: [Step]) -> List<Sent> {
     result.has(earlier)
       == (steps.any(step => {
         step.is_resent and last_shipment(@sent, step.page, step.put_in) == earlier
-      }) and not counts(earlier, @baseline(earlier.page)))
+      }) and not is_after_baseline(earlier, @baseline(earlier.page)))
   }
 
   if @findings.is_empty() { return [] }

@@ -4,7 +4,7 @@
 // in SQL. A Ledger is the whole of it, with a method for each write that the routes allow. The
 // server never makes one. It's here for the proofs, and packets.tests compares one with the SQL.
 import ./catch_up {
-  Baseline, Finding, History, Sent, Step, after_following, counts, filed, last_finding,
+  Baseline, Finding, History, Sent, Step, after_following, is_after_baseline, filed, last_finding,
   last_shipment, may_be_filed, shows_arrival, stray,
 }
 import ./pages { Change, Edit, Label, PagePrice, edition, newest_change }
@@ -15,42 +15,66 @@ pub type Ledger {
   shipped_through: Int = 0,           // the last shipment's release, or else the order's first
   through_releases: List<Int> = [0],  // of each packet, by its number. Packet 0 is the start.
 }
+  // An order starts at a release that has been entered, and is shipped through one.
   claim 0 <= @history.start_release <= @shipped_through <= @latest_release
+
+  // A new release is newer than every change so far, so it puts the pages that it names in doubt.
   claim every change in @history.changes { change.release <= @latest_release }
+
+  // A release changes a page once, so its newest change is the same in whatever order they're read.
   claim has_no_ties(@history.changes)
+
+  // Packet 0 is always there, and each later one is current through the same release or a newer
+  // one.
   claim not @through_releases.is_empty() and @through_releases.is_sorted()
+
+  // No packet is ahead of the last shipment, and so nor is any edition that was shipped or found.
   claim every release in @through_releases { release <= @shipped_through }
+
+  // Steps are in the order of their packets, so those after a check are a page's last ones.
   claim is_in_turn(@history.sent)
+
+  // A check follows a packet that has been shipped, so the next packet counts on top of it. It
+  // found no edition from after the last shipment, so such an edition is always enclosed.
   claim every finding in @history.findings {
     finding.after_packet < @through_releases.size
       and not (finding.release is some(release) and release > @shipped_through)
   }
+
+  // Each step is in a packet that has been shipped, so its release can be looked up.
   claim every step in @history.sent { 0 < step.packet < @through_releases.size }
-  // Once an edition has been printed, it's all that's sent for that page while it's current.
+
+  // No edition is shipped before it's printed, so one that's newer than the last shipment is new to
+  // the firm, and is charged for.
+  claim every step in @history.sent {
+    if step.put_in is some(release) { release <= @through_releases[step.packet] }
+  }
+
+  // Once an edition has been printed, it's all that's sent for that page while it's current. So its
+  // last shipment is among the page's last two steps.
   claim every step in @history.sent {
     if edition(@history.changes, step.page) is some(release)
         and release <= @through_releases[step.packet] {
       step.put_in == release
     }
   }
-  // A page that isn't in doubt is current in the binder.
+
+  // A page that isn't in doubt is current in the binder, so a packet can leave it out.
   claim every page: Label {
     is_in_doubt(@history, @shipped_through, page)
       or @history.held(page) == edition(@history.changes, page)
   }
-  // The current pages that the firm has been given are just those from before the last shipment.
-  claim every step in @history.sent {
-    if step.put_in is some(release) {
-      release <= @shipped_through and release <= @through_releases[step.packet]
-    }
-  }
+
+  // The firm has been given each current page from before its last shipment, so no loss can make it
+  // pay for one.
   claim every page: Label {
     if edition(@history.changes, page) is some(release) and release <= @shipped_through {
       is_paid_for(@history, page, release)
     }
   }
+
   // Once the current edition of a page has arrived, no later parcel touches that page unless a
-  // check names it.
+  // check names it. So no later loss can disturb it.
   claim every page: Label {
     if edition(@history.changes, page) is some(release) {
       is_left_alone(@history.baseline(page), @history.sent, release)
@@ -82,17 +106,17 @@ spec fn is_paid_for(history: History, page: Label, release: Int) -> Bool {
 // lost.
 spec fn has_arrived(base: Baseline, sent: [Sent], release: Int) -> Bool {
   base.release == release or any step in sent {
-    counts(step, base) and step.put_in == release and not step.is_lost
+    is_after_baseline(step, base) and step.put_in == release and not step.is_lost
   }
 }
 
 // A check may reach us late, so the edition that it found may have been sent again since.
 spec fn is_left_alone(base: Baseline, sent: [Sent], release: Int) -> Bool {
   every at, step in sent {
-    not counts(step, base)
+    not is_after_baseline(step, base)
       or ((base.release != release or (base.checked_after is not none and step.put_in == release))
         and every earlier in 0..at {
-          not counts(sent[earlier], base)
+          not is_after_baseline(sent[earlier], base)
             or sent[earlier].put_in != release
             or sent[earlier].is_lost
         })
@@ -107,7 +131,7 @@ fn is_in_doubt(history: History, shipped_through: Int, page: Label) -> Bool {
 }
 
 // It's the last change to its page before the order began, or the last since.
-fn still_counts(history: History, change: Change) -> Bool {
+fn is_among_last_changes(history: History, change: Change) -> Bool {
   not history.changes.any(later => {
     later.page == change.page
       and later.release > change.release
@@ -118,19 +142,18 @@ fn still_counts(history: History, change: Change) -> Bool {
 spec fn sent_at(sent: [Sent], page: Label) -> [Sent] { sent.filter(step => step.page == page) }
 
 // The last step at this page that arrived, and then the last lost one to enclose the page since.
-spec fn steps_that_count(sent: [Sent], page: Label) -> [Sent] {
+spec fn last_steps_at(sent: [Sent], page: Label) -> [Sent] {
   claim every step in result { step.page == page and sent.has(step) }
   claim result.size <= 2 and result.count(step => not step.is_lost) <= 1
 
   last = sent.last() else return []
-  earlier = steps_that_count(sent[..sent.size - 1], page)
+  earlier = last_steps_at(sent[..sent.size - 1], page)
   if last.page != page or (last.is_lost and last.put_in is none) { return earlier }
   if last.is_lost { earlier.filter(step => not step.is_lost) + [last] } else { [last] }
 }
 
-// `part` has the shipments, changes and findings that still count at the pages in doubt, and
-// nothing else. Only each page's own shipments have to be in order, since SQL returns the rest in
-// any order.
+// `part` has the last shipments, changes and findings of the pages in doubt, and nothing else.
+// Only each page's own shipments have to be in order, since SQL returns the rest in any order.
 spec fn is_part_in_doubt(part: History, whole: History, shipped_through: Int) -> Bool {
   part.start_release == whole.start_release
     and (every page: Label {
@@ -140,11 +163,11 @@ spec fn is_part_in_doubt(part: History, whole: History, shipped_through: Int) ->
       part.changes.has(change)
         == (whole.changes.has(change)
           and is_in_doubt(whole, shipped_through, change.page)
-          and still_counts(whole, change))
+          and is_among_last_changes(whole, change))
     })
     and every page: Label {
       if is_in_doubt(whole, shipped_through, page) {
-        sent_at(part.sent, page) == steps_that_count(whole.sent, page)
+        sent_at(part.sent, page) == last_steps_at(whole.sent, page)
       } else {
         sent_at(part.sent, page).is_empty()
       }
@@ -209,16 +232,16 @@ fn outlasts(earlier: Sent, step: Sent) -> Bool {
 
 // This is what `histories.last_steps` reads in SQL.
 fn last_steps(sent: [Sent]) -> List<Sent> {
-  claim every page: Label { sent_at(result, page) == steps_that_count(sent, page) }
+  claim every page: Label { sent_at(result, page) == last_steps_at(sent, page) }
 
   var kept = List<Sent>()
   for at, step in sent {
-    invariant every page: Label { sent_at(kept, page) == steps_that_count(sent[..at], page) }
+    invariant every page: Label { sent_at(kept, page) == last_steps_at(sent[..at], page) }
 
     if step.is_lost and step.put_in is none { continue }
     staying = kept.filter(earlier => outlasts(earlier, step))
     prove every page: Label {
-      sent_at(staying + [step], page) == steps_that_count(sent[..at + 1], page)
+      sent_at(staying + [step], page) == last_steps_at(sent[..at + 1], page)
     } by {
       outlasts_by_page(kept, step, page)
     }
@@ -261,7 +284,7 @@ pub fn Ledger.part_in_doubt(self) -> History {
   History {
     changes: @history.changes.filter(
       change => is_in_doubt(@history, @shipped_through, change.page)
-        and still_counts(@history, change)
+        and is_among_last_changes(@history, change)
     ),
     start_release: @history.start_release,
     sent: sent.filter(step => is_in_doubt(@history, @shipped_through, step.page)),
@@ -688,8 +711,8 @@ proof fn outlasts_by_page(kept: [Sent], step: Sent, page: Label) {
 
 proof fn two_steps_file_the_same(base: Baseline, sent: [Sent]) {
   require is_in_turn(sent)
-  claim filed(base, sent) == filed(base, steps_that_count(sent, base.page))
-  claim stray(base, sent) == stray(base, steps_that_count(sent, base.page))
+  claim filed(base, sent) == filed(base, last_steps_at(sent, base.page))
+  claim stray(base, sent) == stray(base, last_steps_at(sent, base.page))
 
   if not sent.is_empty() { two_steps_file_the_same(base, sent[..sent.size - 1]) }
 }
@@ -697,7 +720,7 @@ proof fn two_steps_file_the_same(base: Baseline, sent: [Sent]) {
 proof fn two_steps_have_the_last_shipment(sent: [Sent], page: Label, release: Int) {
   require is_never_undone(sent, page, release)
   claim last_shipment(sent, page, release)
-    == last_shipment(steps_that_count(sent, page), page, release)
+    == last_shipment(last_steps_at(sent, page), page, release)
 
   if not sent.is_empty() {
     two_steps_have_the_last_shipment(sent[..sent.size - 1], page, release)
@@ -866,7 +889,7 @@ proof fn gone_from_whole(
   claim is_reported_gone(whole, earlier)
     == (steps.any(step => {
       step.is_resent and last_shipment(part.sent, step.page, step.put_in) == earlier
-    }) and not counts(earlier, part.baseline(earlier.page)))
+    }) and not is_after_baseline(earlier, part.baseline(earlier.page)))
 
   (page, put_in) = (earlier.page, earlier.put_in)
   last_shipment_is_latest(whole.sent, page, put_in)
