@@ -169,7 +169,7 @@ also go by our records: a parcel counts as filed, in turn, unless it's recorded 
 counts as true.
 
 These hold after any sequence of releases, shipments, losses and checks, in a model of the saved
-history (src/in_doubt.stet, src/catch_up.stet and src/pages.stet).
+history (src/ledger.stet, src/catch_up.stet and src/pages.stet).
 
 What a packet holds:
 - Following its steps leaves exactly the current pages in the binder, whether the firm filed all,

@@ -16,7 +16,7 @@ pub Sent is Row
 pub data Finding { after_packet: Int, page: Label, release: Int? }
 pub Finding is Row
 
-// What has happened to one binder. in_doubt.stet says which parts a packet can do without.
+// What has happened to one binder. ledger/in_doubt.stet says which parts a packet can do without.
 pub data History {
   changes: List<Change>,  // by all of the volume's releases
   start_release: Int,  // The binder began up to date with this one. It began empty if that's 0.

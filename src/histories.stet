@@ -59,8 +59,8 @@ pub fn release_of_packet(edit tx: Tx, user: User, order: Order, packet: Int) -> 
 }
 
 // ## For the next packet
-// in_doubt.stet proves that this much gives the same packet as the whole history would, so a change
-// to these queries needs the same change there.
+// ledger.stet proves that this much gives the same packet as the whole history would, so a change
+// to these queries needs the same change in ledger/in_doubt.stet.
 
 // Each page's step depends on that page's history alone, so the settled pages are left out. Of its
 // changes, only two count: the last before the order began, and the last since. So do two of its

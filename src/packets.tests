@@ -3,7 +3,7 @@ import server/db { Db }
 import server/scenarios
 import server/test_db
 import ./catch_up { Finding, History }
-import ./in_doubt { Ledger }
+import ./ledger as in_doubt { Ledger }
 import ./pages { Action, Edit }
 import ./reads { Sampled }
 import ./scenes { Binder, add_account, all_pages, enter_release, test_keys, with_server }
