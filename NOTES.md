@@ -15,9 +15,9 @@ They're worded from a firm's side.
    it, even as a handling fee. The owner has decided how far that goes:
    - A page is owed because of a loss if the last parcel that held that edition is recorded as lost,
      even if a check also finds it missing, before or after the loss is recorded.
-   - That ends once a check after that parcel or a later one finds the edition in the binder. A check
-     after a higher packet then brings the fee as usual. Of a page's checks after the same packet,
-     only the last counts for this, since it may be correcting the others.
+   - That ends once a check after that parcel or a later one finds the edition in the binder. A
+     check after a higher packet then brings the fee as usual. Of a page's checks after the same
+     packet, only the last counts for this, since it may be correcting the others.
    - A new edition is owed because of its release, so it's charged even if it replaces a lost page.
    - What has been shipped stays charged, invoiced or not. That includes the lost parcel's own pages
      and fee, and the fee on any parcel that was shipped before the loss was recorded.
@@ -38,10 +38,10 @@ They're worded from a firm's side.
   numerals sort as letters.
 - A volume's releases are numbered from 1, and entered in turn. One has 1 to 10,000 changes, and a
   price of 0 to 1,000,000 cents a page. A mistake in one is mended by the next.
-- A firm has one order, and so one binder, for each volume. If its `start_release` is wrong and a
-  check can't mend that, the only way to start again after a shipment is a new account.
-- A paused order can't be shipped to, and still shows what it's owed. It gets that once it's resumed,
-  and any lost pages are still free.
+- A firm has one order, and so one binder, for each volume. Its `start_release` can't be changed, so
+  after a shipment the only way to start again is a new account.
+- A paused order can't be shipped to, and still shows what it's owed. It gets that once it's
+  resumed, and any lost pages are still free.
 
 ### Parcels and invoices
 - No two parcels have the same tracking number, and case matters in it.
@@ -57,8 +57,12 @@ They're worded from a firm's side.
   that last lost parcel, unless the page was to be removed anyway. Each sheet says to go on if the
   page isn't there.
 - A sheet has the volume's title on one line, with a space for each line break or control character.
-- A shipment can be billed as soon as it's recorded, with its fee, even if all of its pages are free.
-  Payments, credits, tax and postage are outside this service.
+- A packet, a shipment and a line of `/owed` show the fee as `handling_cents`, which their `cents`
+  includes. The parcel's sheet has a line for it.
+- A check brings the fee whoever sent it, and whenever it arrives. It costs nothing until its parcel
+  is shipped.
+- A shipment can be billed as soon as it's recorded, with its fee, even if all of its pages are
+  free. Payments, credits, tax and postage are outside this service.
 
 ### Checks
 - The checklist after a packet is what the records say the binder held after that packet and any
@@ -77,6 +81,7 @@ They're worded from a firm's side.
   to a new check has it, and a repeat under an `Idempotency-Key` gets the list as it first was.
 
 ### Lists and ids
+- The 400 for an empty or unknown filter names it as `field`. The checklist's query is as strict.
 - `after` and `limit` aren't filters. An empty `after` asks for the first page, and the checklist
   takes neither.
 - Orders, shipments, checks and invoices are numbered across all firms, so the gaps in a firm's own
